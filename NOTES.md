@@ -1,0 +1,20 @@
+# Notes
+
+## Open questions about the spec
+- **Which is the middle row of an even height?** There are two. Marked points are put on the line
+  between them, which is the true horizon and is half a pixel from the center of each.
+- **What does "gathers around the poles" ask for?** The spec also says that rows are clamped, so a
+  ray that passes above the top row's centers blends the two nearest pixels of that row. It doesn't
+  reach across the pole to the far side of the row. The bottom is the same.
+- **What if the two points are the same, or exactly opposite?** Any number of horizons pass through
+  them, so they're refused. The crest and the trough of the wave are such a pair.
+
+## Rules that must always hold
+1. Every source pixel that's read lies inside the picture: columns wrap around the width, and rows
+   are clamped at the top and the bottom.
+2. A zero correction gives me my file back, byte for byte.
+3. The output is the same size as the input.
+4. A picture whose width isn't twice its height is refused, and I'm told its size.
+5. Both points that I marked end up on the middle row, within half a pixel.
+6. The correction that's printed is the one that was applied, so reusing it gives the same result.
+7. My original is never overwritten, and a run that fails leaves no half-written picture.
