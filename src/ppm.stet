@@ -1,0 +1,135 @@
+// Reads and writes PPM files, with one or two bytes to a sample.
+import arrays
+import ./image { Extent, Image, Pixel }
+
+const whitespace = ascii_set(" \t\n\r\x0b\x0c")
+const line_breaks = ascii_set("\n\r")
+const digits = ascii_set("0123456789")
+
+// The sample value that stands for full brightness.
+pub type Maxval = Int where 1 <= it <= 65535
+
+pub data Header {
+  width: Extent,
+  height: Extent,
+  maxval: Maxval,
+  size: Size,  // in bytes, with its comments and the whitespace that ends it
+}
+
+pub type Problem =
+  | not_ppm
+  | bad_header
+  | no_pixels(width: Int, height: Int)
+  | bad_maxval(Int)
+  | cut_short
+  | above_maxval(Maxval)
+  | extra_data
+
+pub Problem is Shown {
+  fn text(self) -> LogLine {
+    match self {
+      :not_ppm => "it isn't a PPM picture, which starts with P6"
+      :bad_header => "its header doesn't give a width, a height and a maximum value"
+      :no_pixels(width, height) => "it's {width}x{height}, so it has no pixels"
+      :bad_maxval(maxval) => "its maximum value is {maxval}, but has to be from 1 to 65535"
+      :cut_short => "it ends before its last pixel"
+      :above_maxval(maxval) => "a pixel is above its maximum value of {maxval}"
+      :extra_data => "it has more data after its last pixel"
+    }
+  }
+}
+
+type SampleSize = Int where 1 <= it <= 2
+
+fn Header.bytes_per_sample(self) -> SampleSize {
+  if @maxval > 255 { 2 } else { 1 }
+}
+
+// Returns the position after the comment that starts at `at`, or `at` if there's none. A comment
+// runs from a # up to the next line break.
+fn skip_comment(file: [u8], at: Size) -> Size {
+  require at <= file.size
+  claim at <= result <= file.size
+
+  if file.get(at) != '#' { return at }
+  at + (file[at..].find_in(line_breaks) else file.size - at)
+}
+
+// Returns the position of the next byte that's neither whitespace nor in a comment.
+fn skip_blanks(file: [u8], start: Size) -> Size {
+  require start <= file.size
+  claim start <= result <= file.size
+
+  var at = file.skip(start, whitespace)
+  while file.get(at) == '#' { at = file.skip(skip_comment(file, at), whitespace) }
+  at
+}
+
+// Reads the next decimal number, and moves `at` past it.
+fn read_number(file: [u8], edit at: Size) -> Int? {
+  require at <= file.size
+  claim old at <= at <= file.size
+
+  start = skip_blanks(file, at)
+  at = file.skip(start, digits)
+  file[start..at].parse_digits(10)
+}
+
+pub fn read_header(file: [u8]) -> Header {
+  claim if succeeds { result.size <= file.size }
+
+  if not file.starts_with("P6") { fail Problem.not_ppm }
+
+  var at: Size = 2
+  width = read_number(file, edit at) else fail Problem.bad_header
+  height = read_number(file, edit at) else fail Problem.bad_header
+  maxval = read_number(file, edit at) else fail Problem.bad_header
+  if width < 1 or height < 1 { fail Problem.no_pixels(width, height) }
+  if not (1 <= maxval <= 65535) { fail Problem.bad_maxval(maxval) }
+
+  // Just one byte of whitespace ends the header, since the first sample may look like another.
+  at = skip_comment(file, at)
+  last = file.get(at) else fail Problem.cut_short
+  if not whitespace.has(last) { fail Problem.bad_header }
+
+  Header { width, height, maxval, size: at + 1 }
+}
+
+// Reads the picture from `raster`, which is all of the file that follows the header.
+pub fn read_raster(header: Header, raster: [u8]) -> Image {
+  claim if succeeds {
+    result.width == header.width and result.height == header.height
+  }
+
+  // A damaged header can promise any size, so nothing is allocated until that has been checked.
+  count = header.width.checked_mul(header.height) else fail Problem.cut_short
+  sample_size = header.bytes_per_sample()
+  if count > raster.size / (3 * sample_size) { fail Problem.cut_short }
+  if raster.skip(count * 3 * sample_size, whitespace) < raster.size { fail Problem.extra_data }
+
+  pixels = List.filled_by(count, index => raw_pixel(raster, index, sample_size))
+  if pixels.any(pixel => pixel.any(sample => sample > header.maxval)) {
+    fail Problem.above_maxval(header.maxval)
+  }
+
+  Image(header.width, header.height, pixels)
+}
+
+fn raw_pixel(raster: [u8], index: Size, sample_size: SampleSize) -> Pixel {
+  require (index + 1) * 3 * sample_size <= raster.size
+
+  arrays.map([0, 1, 2], channel => {
+    at = (index * 3 + channel) * sample_size
+    if sample_size == 1 { u16(raster[at]) } else { u16(raster[at]) * 256 + u16(raster[at + 1]) }
+  })
+}
+
+// Appends the picture's pixels to `file`, in the form that the header describes.
+pub fn write_raster(edit file: List<u8>, header: Header, picture: Image) {
+  file.reserve(picture.pixels.size * 3 * header.bytes_per_sample())
+  for pixel in picture.pixels {
+    for sample in pixel {
+      if header.bytes_per_sample() == 1 { file.push(u8(sample)) } else { file.put_be16(sample) }
+    }
+  }
+}

@@ -1,0 +1,56 @@
+import tasks
+
+fn decode(file: [u8]) -> Image {
+  header = read_header(file)
+  read_raster(header, file[header.size..])
+}
+
+test "a header may have comments and any whitespace" {
+  text = each(
+    "P6\n4 2\n255\n",
+    "P6 4\t2\r255 ",
+    "P6\n# made by hand\n#\n4 # wide\r\n2\n255\n",
+    "P6#a\n4#b\n2#c\n255#d\n",
+  )
+  expect read_header("{text}\n 1") == Header { width: 4, height: 2, maxval: 255, size: text.size }
+}
+
+test "samples that look like whitespace or a comment are samples" {
+  expect decode("P6 2 1 255\n\n #abc").pixels == [[10, 32, 35], [97, 98, 99]]
+}
+
+test "above 255, a sample takes two bytes, with the high one first" {
+  expect decode(concat(["P6 1 1 256\n", [1, 0, 0, 2, 0, 255]])).pixels == [[256, 2, 255]]
+}
+
+test "whitespace may follow the last pixel" { expect decode("P6 1 1 255\nabc\n").width == 1 }
+
+test "a damaged file is refused" {
+  expect decode(each("", "P", "P5 1 1 255\na", "GIF89a")) fails Problem.not_ppm
+  expect decode(each("P6", "P6 2 1", "P6 -2 1 255\n", "P6 2 1 255x")) fails Problem.bad_header
+  expect decode("P6 99999999999999999999 1 255\n") fails Problem.bad_header
+  expect decode("P6 0 0 255\n") fails Problem.no_pixels(0, 0)
+  expect decode("P6 1 1 0\nabc") fails Problem.bad_maxval(0)
+  expect decode("P6 1 1 65536\nabcdef") fails Problem.bad_maxval(65536)
+  expect decode(each("P6 1 1 255", "P6 1 1 255\nab", "P6 1 1 256\nabcde")) fails Problem.cut_short
+  expect decode("P6 8000000000 4000000000 255\nabc") fails Problem.cut_short
+  expect decode("P6 1 1 98\nabc") fails Problem.above_maxval(98)
+  expect decode("P6 1 1 255\nabcP6 1 1 255\nabc") fails Problem.extra_data
+}
+
+test "what's written reads back the same" (maxval: Maxval, first: Pixel, others: List<Pixel>) {
+  pixels = ([first] + others).map(pixel => arrays.map(pixel, sample => min(sample, u16(maxval))))
+  var file = concat(["P6\n{pixels.size} 1\n{maxval}\n"])
+  write_raster(edit file, read_header(file), Image(pixels.size, 1, pixels))
+  expect decode(file).pixels == pixels
+}
+
+test "a changed byte or an early end doesn't crash or hang the reader" (at: u8, new_byte: u8?) {
+  var file = concat(["P6 # note\n2 1\n65535\nabcdefghijkl\n"])
+  index = Int(at) % file.size
+  if new_byte is some(byte) { file[index] = byte } else { file.truncate(index) }
+  _ = tasks.isolated(
+    limits: tasks.Limits { cpu: :total(1s), memory: 1 << 28 },
+    () => decode(file).width catch _ { 0 },
+  )
+}
