@@ -1,13 +1,10 @@
 // Reads and writes PPM files, with one or two bytes to a sample.
 import arrays
-import ./image { Extent, Image, Pixel }
+import ./image { Extent, Image, Maxval, Pixel }
 
 const whitespace = ascii_set(" \t\n\r\x0b\x0c")
 const line_breaks = ascii_set("\n\r")
 const digits = ascii_set("0123456789")
-
-// The sample value that stands for full brightness.
-pub type Maxval = Int where 1 <= it <= 65535
 
 pub data Header {
   width: Extent,
@@ -108,11 +105,11 @@ pub fn read_raster(header: Header, raster: [u8]) -> Image {
   if raster.skip(count * 3 * sample_size, whitespace) < raster.size { fail Problem.extra_data }
 
   pixels = List.filled_by(count, index => raw_pixel(raster, index, sample_size))
-  if pixels.any(pixel => pixel.any(sample => sample > header.maxval)) {
+  if not pixels.all(pixel => image.is_within(pixel, header.maxval)) {
     fail Problem.above_maxval(header.maxval)
   }
 
-  Image(header.width, header.height, pixels)
+  Image(header.width, header.height, header.maxval, pixels)
 }
 
 fn raw_pixel(raster: [u8], index: Size, sample_size: SampleSize) -> Pixel {
@@ -126,6 +123,8 @@ fn raw_pixel(raster: [u8], index: Size, sample_size: SampleSize) -> Pixel {
 
 // Appends the picture's pixels to `file`, in the form that the header describes.
 pub fn write_raster(edit file: List<u8>, header: Header, picture: Image) {
+  require picture.maxval == header.maxval
+
   file.reserve(picture.pixels.size * 3 * header.bytes_per_sample())
   for pixel in picture.pixels {
     for sample in pixel {

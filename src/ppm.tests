@@ -41,7 +41,7 @@ test "a damaged file is refused" {
 test "what's written reads back the same" (maxval: Maxval, first: Pixel, others: List<Pixel>) {
   pixels = ([first] + others).map(pixel => arrays.map(pixel, sample => min(sample, u16(maxval))))
   var file = concat(["P6\n{pixels.size} 1\n{maxval}\n"])
-  write_raster(edit file, read_header(file), Image(pixels.size, 1, pixels))
+  write_raster(edit file, read_header(file), Image(pixels.size, 1, maxval, pixels))
   expect decode(file).pixels == pixels
 }
 
