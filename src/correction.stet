@@ -1,0 +1,39 @@
+// The rotation that levels a panorama.
+import parallel
+import extra/space
+import ./image { Image }
+import ./sphere { Sphere }
+
+pub type Degrees = F64 where it.is_finite()
+
+// The roll comes first, and turns the picture clockwise about its center. The pitch then raises
+// that center. Neither moves it sideways, so the panorama keeps its heading.
+pub data Correction { pitch: Degrees, roll: Degrees }
+
+pub fn Correction.is_zero(self) -> Bool { @pitch == 0 and @roll == 0 }
+
+// Whole turns are dropped first, so that a huge angle keeps its precision.
+fn radians(angle: Degrees) -> F64 { angle.floor_mod(360).to_radians() }
+
+// Takes a direction in the source to its direction in the output.
+fn Correction.rotation(self) -> space.Quat<F64> {
+  space.Quat.from_euler(:yxz, 0.0, radians(@pitch), -radians(@roll))
+}
+
+// Gives each output pixel the color that its ray had in the source.
+pub fn Correction.apply(self, source: Image) -> Image {
+  require source.width == 2 * source.height
+  claim result.width == source.width and result.height == source.height
+  claim result.maxval == source.maxval
+
+  view = Sphere { height: source.height }
+  to_source = space.Mat3.from_quat(@rotation().inverse())
+  longitudes = List.filled_by(source.width, column => view.longitude(F64(column)))
+  latitudes = List.filled_by(source.height, row => view.latitude(F64(row)))
+  pixels = parallel.filled_by(source.pixels.size, index => {
+    ray = sphere.ray_toward(longitudes[index % source.width], latitudes[index / source.width])
+    source.blend_at(view.point_on(to_source.apply(ray)))
+  })
+
+  Image(source.width, source.height, source.maxval, pixels)
+}
