@@ -10,6 +10,11 @@ pub type Degrees = F64 where it.is_finite()
 // that center. Neither moves it sideways, so the panorama keeps its heading.
 pub data Correction { pitch: Degrees, roll: Degrees }
 
+// The options that ask for this correction. They have every digit, so they repeat it exactly.
+pub fn Correction.as_options(self) -> Text {
+  "--pitch {@pitch.without_exponent()} --roll {@roll.without_exponent()}"
+}
+
 pub fn Correction.is_zero(self) -> Bool { @pitch == 0 and @roll == 0 }
 
 // Whole turns are dropped first, so that a huge angle keeps its precision.
