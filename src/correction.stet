@@ -1,7 +1,7 @@
 // The rotation that levels a panorama.
 import parallel
 import extra/space
-import ./image { Image }
+import ./image { Image, Point }
 import ./sphere { Sphere }
 
 pub type Degrees = F64 where it.is_finite()
@@ -23,6 +23,11 @@ fn radians(angle: Degrees) -> F64 { angle.floor_mod(360).to_radians() }
 // Takes a direction in the source to its direction in the output.
 fn Correction.rotation(self) -> space.Quat<F64> {
   space.Quat.from_euler(:yxz, 0.0, radians(@pitch), -radians(@roll))
+}
+
+// Returns where a point of the source ends up in the output.
+pub fn Correction.destination(self, view: Sphere, point: Point) -> Point {
+  view.point_on(@rotation().rotate(view.ray_through(point)))
 }
 
 // Gives each output pixel the color that its ray had in the source.

@@ -18,6 +18,11 @@ pub data Sphere { height: Extent }
 // even.
 pub fn Sphere.center(self) -> Point { Point { x: F64(@height) - 0.5, y: F64(@height) / 2 - 0.5 } }
 
+// The picture's edges are half a pixel beyond the centers of its outer pixels.
+pub fn Sphere.contains(self, point: Point) -> Bool {
+  -0.5 <= point.x <= 2 * F64(@height) - 0.5 and -0.5 <= point.y <= F64(@height) - 0.5
+}
+
 fn Sphere.radians_per_pixel(self) -> F64 { pi / F64(@height) }
 
 pub fn Sphere.longitude(self, x: F64) -> CosSin {

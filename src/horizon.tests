@@ -1,0 +1,104 @@
+import arrays
+import ./image { Image, Pixel }
+
+fn through(height: Int, x1: F64, y1: F64, x2: F64, y2: F64) -> Correction {
+  correction_through(Sphere { height }, Point { x: x1, y: y1 }, Point { x: x2, y: y2 })
+}
+
+// With 180 rows, a pixel is a degree, and the picture's center is at 179.5,89.5.
+test "a horizon that sags at the center needs a pitch, and one that slopes needs a roll" {
+  expect through(180, 179.5, 99.5, 269.5, 89.5).as_options() == "--pitch 10 --roll 0"
+  expect through(180, 179.5, 89.5, 269.5, 82.5).as_options() == "--pitch 0 --roll 7"
+  expect through(180, 359.5, 99.5, 89.5, 89.5).as_options() == "--pitch -10 --roll 0"
+}
+
+test "a level horizon needs no correction" {
+  expect through(180, each(0.0, 300.0), 89.5, each(20.0, 250.0), 89.5).as_options()
+    == "--pitch 0 --roll 0"
+}
+
+test "points outside the picture are refused" {
+  (x, y) = each((-0.6, 5.0), (359.6, 5.0), (5.0, -0.6), (5.0, 179.6), (1e300, 5.0))
+  expect through(180, x, y, 50, 50) fails Problem.outside(Point { x, y }, 360, 180)
+  expect through(180, 50, 50, x, y) fails Problem.outside(Point { x, y }, 360, 180)
+}
+
+test "points that don't settle the horizon are refused" {
+  expect through(180, 10, 20, 10, 20) fails Problem.same_place
+  expect through(180, -0.5, 20, 359.5, 20) fails Problem.same_place
+  expect through(180, 10, -0.5, 99, -0.5) fails Problem.same_place
+  expect through(180, 10, 80, 190, 99) fails Problem.opposite
+}
+
+fn expect_leveled(height: Int, first: Point, second: Point) {
+  view = Sphere { height }
+  found = correction_through(view, first, second)
+  for mark in [first, second] {
+    expect found.destination(view, mark).y.is_near(F64(height - 1) / 2, 0.01)
+  }
+}
+
+test "any two pixels end up on the middle row, unless they're the same or opposite" (
+  extra_rows: u16,
+  columns: [u32; 2],
+  rows: [u16; 2],
+) {
+  height = Int(extra_rows) + 1
+  [x1, x2] = arrays.map(columns, column => Int(column) % (2 * height))
+  [y1, y2] = arrays.map(rows, row => Int(row) % height)
+  (first, second) = (Point { x: F64(x1), y: F64(y1) }, Point { x: F64(x2), y: F64(y2) })
+  if x1 == x2 and y1 == y2 {
+    expect correction_through(Sphere { height }, first, second) fails Problem.same_place
+  } else if (x1 - x2).abs() == height and y1 + y2 == height - 1 {
+    expect correction_through(Sphere { height }, first, second) fails Problem.opposite
+  } else {
+    expect_leveled(height, first, second)
+  }
+}
+
+test "marks at a pole, on the seam, in one column or almost opposite are leveled too" {
+  (x, y) =
+    each((10.0, -0.5), (359.5, 179.5), (-0.5, 3.0), (89.5, 20.0), (269.5, 99.001), (89.501, 80.0))
+  expect_leveled(180, Point { x: 89.5, y: 80 }, Point { x, y })
+}
+
+test "the marks' order doesn't matter, and the sky stays on top" (columns: [u8; 2], rows: [u8; 2]) {
+  (x1, x2) = (F64(columns[0]), F64(columns[1]) + 0.5)
+  found = through(256, x1, F64(rows[0]), x2, F64(rows[1]))
+  expect found == through(256, x2, F64(rows[1]), x1, F64(rows[0]))
+  expect found.pitch.abs() <= 90 and found.roll.abs() <= 90
+}
+
+// Returns the row of the center of one channel's light.
+fn mean_row(picture: Image, channel: Int) -> F64 {
+  var light = 0, moment = 0
+  for at, pixel in picture.pixels {
+    light += pixel[channel]
+    moment += at / picture.width * pixel[channel]
+  }
+
+  F64(moment) / F64(light)
+}
+
+type Column = Int where 0 <= it < 30
+
+// Nearer to the poles, a dot is so narrow that it can fall between the output's pixels.
+type Row = Int where 6 <= it < 24
+
+test "dots that are painted at the marks show up on the output's middle row" (
+  left: Column,
+  gap: Column,
+  red_row: Row,
+  green_row: Row,
+) {
+  height = each(30, 31)
+  width = 2 * height
+  right = left + 1 + gap % 29
+  var pixels: List<Pixel> = List.filled(width * height, [0, 0, 0])
+  pixels[red_row * width + left][0] = 65535
+  pixels[green_row * width + right][1] = 65535
+
+  found = through(height, F64(left), F64(red_row), F64(right), F64(green_row))
+  output = found.apply(Image(width, height, 65535, pixels))
+  expect mean_row(output, each(0, 1)).is_near(F64(height - 1) / 2, 0.5)
+}
