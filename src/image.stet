@@ -14,6 +14,19 @@ pub type Pixel = [u16; 3]
 // A position in pixels, across and down. Whole numbers are the centers of pixels, starting at 0.
 pub data Point { x: F64, y: F64 }
 
+pub Point is Shown {
+  fn text(self) -> Text { "{@x},{@y}" }
+}
+
+pub Point is FromText {
+  misfit = "has to be a column and a row, such as 120,455"
+
+  fn read(text: Str) -> Point? {
+    (x, y) = text.cut(',')
+    Point { x: try x.to_float(), y: try (try y).to_float() }
+  }
+}
+
 // The pixels run from left to right, and then from top to bottom.
 pub type Image {
   pub readonly width: Extent,

@@ -60,6 +60,52 @@ test "a correction has to be given, as numbers" with scenarios {
   })
 }
 
+test "--horizon takes two points, and no angles" with scenarios {
+  options = each("1,0", "1 0", "1,0 2,", "1,0 2,0,0", "1,0 nan,0", "1,0 2,0 --pitch 0")
+  with_tool(() => {
+    expect run_command("in out --horizon {options}").exit_code == 2
+    expect read_file("out") is none
+  })
+}
+
+test "points that can't be used are refused" with scenarios {
+  with_tool(() => {
+    expect_refusal(
+      "in out --horizon 0,0 4,1",
+      1,
+      "in: the point 4,1 is outside the picture, which is 4x2",
+    )
+    expect_refusal(
+      "in out --horizon 1,1 1,1",
+      1,
+      "in: both points are in the same place, so many horizons pass through them",
+    )
+  })
+}
+
+test "points that are already level copy the file exactly" with scenarios {
+  with_tool(() => {
+    expect run_command("in out --horizon -0.5,0.5 2,0.5")
+      == CommandResult { stdout: "--pitch 0 --roll 0\n" }
+    expect read_file("out") == small
+  })
+}
+
+test "the printed correction gives the same picture again" with scenarios {
+  options = each(
+    "--horizon 0,0 1,0",
+    "--horizon 0.3,0.7 3.1,0.2",
+    "--pitch -32.3456789012345 --roll 1e-9",
+    "--roll 1e25",
+  )
+  with_tool(() => {
+    first = run_command("in out {options}")
+    expect first.exit_code == 0 and read_file("out") != small
+    expect run_command("in again {first.stdout.trim()}") == first
+    expect read_file("again") == read_file("out")
+  })
+}
+
 test "the input is never overwritten" with scenarios {
   with_tool(() => {
     expect_refusal("in ./in --pitch 5", 2, "the output would overwrite the input")

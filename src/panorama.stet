@@ -1,6 +1,14 @@
 // Levels a whole PPM file. This uses no ports: it takes bytes and returns bytes.
 import ./correction { Correction }
+import ./horizon
+import ./image { Point }
 import ./ppm
+import ./sphere { Sphere }
+
+// The two ways to ask for a correction.
+pub type Request = angles(Correction) | marks(Point, Point)
+
+pub data Leveled { file: List<u8>, applied: Correction }
 
 pub data WrongShape { width: Int, height: Int }
 
@@ -10,19 +18,28 @@ pub WrongShape is Shown {
   }
 }
 
-pub fn level(take file: List<u8>, correction: Correction) -> List<u8> {
-  claim if succeeds and correction.pitch == 0 and correction.roll == 0 { result == old file }
+pub fn level(take file: List<u8>, request: Request) -> Leveled {
+  claim if succeeds and request is :angles(asked) { identical(result.applied, asked) }
+  claim if succeeds and result.applied.pitch == 0 and result.applied.roll == 0 {
+    result.file == old file
+  }
 
   header = ppm.read_header(file)
   if header.width != 2 * header.height {
     fail WrongShape { width: header.width, height: header.height }
   }
 
+  applied = match request {
+    :angles(asked) => asked
+    :marks(first, second) =>
+      horizon.correction_through(Sphere { height: header.height }, first, second)
+  }
+
   // This comes before the test for zero, so that a damaged file is refused either way.
   source = ppm.read_raster(header, file[header.size..])
-  if correction.is_zero() { return file }
+  if applied.is_zero() { return Leveled { file, applied } }
 
   var output = copy file[..header.size]
-  ppm.write_raster(edit output, header, correction.apply(source))
-  output
+  ppm.write_raster(edit output, header, applied.apply(source))
+  Leveled { file: output, applied }
 }
