@@ -20,8 +20,16 @@ test "saves the leveled picture, and prints the correction" with scenarios {
   })
 }
 
+test "a plain picture stays plain" with scenarios {
+  with_tool(() => {
+    write_file("in", "P3\n2 1\n1000\n1 2 3 400 500 1000\n")
+    expect run_command("in out --roll 180").exit_code == 0
+    expect read_file("out") == "P3\n2 1\n1000\n400 500 1000\n1 2 3\n"
+  })
+}
+
 test "a zero correction copies the file exactly" with scenarios {
-  file = each(small, "P6 002\t1 #\r65535 aabbccddeeff\n\n")
+  file = each(small, "P6 002\t1 #\r65535 aabbccddeeff\n\n", "P3 2 1 9  1 2 03 # a\r\n4 5 6")
   options = each("--pitch 0", "--roll 0.0", "--pitch -0 --roll 0")
   with_tool(() => {
     write_file("in", file)

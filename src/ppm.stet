@@ -1,4 +1,4 @@
-// Reads and writes PPM files, with one or two bytes to a sample.
+// Reads and writes PPM files.
 import arrays
 import ./image { Extent, Image, Maxval, Pixel }
 
@@ -6,7 +6,14 @@ const whitespace = ascii_set(" \t\n\r\x0b\x0c")
 const line_breaks = ascii_set("\n\r")
 const digits = ascii_set("0123456789")
 
+// A raw sample is one or two bytes, and a plain one is a number in decimal.
+pub table Encoding | magic: Str {
+  raw              | "P6"
+  plain            | "P3"
+}
+
 pub data Header {
+  encoding: Encoding,
   width: Extent,
   height: Extent,
   maxval: Maxval,
@@ -19,17 +26,19 @@ pub type Problem =
   | no_pixels(width: Int, height: Int)
   | bad_maxval(Int)
   | cut_short
+  | bad_sample
   | above_maxval(Maxval)
   | extra_data
 
 pub Problem is Shown {
   fn text(self) -> LogLine {
     match self {
-      :not_ppm => "it isn't a PPM picture, which starts with P6"
+      :not_ppm => "it isn't a PPM picture, which starts with P6 or P3"
       :bad_header => "its header doesn't give a width, a height and a maximum value"
       :no_pixels(width, height) => "it's {width}x{height}, so it has no pixels"
       :bad_maxval(maxval) => "its maximum value is {maxval}, but has to be from 1 to 65535"
       :cut_short => "it ends before its last pixel"
+      :bad_sample => "a pixel has a value that isn't a whole number from 0 to 65535"
       :above_maxval(maxval) => "a pixel is above its maximum value of {maxval}"
       :extra_data => "it has more data after its last pixel"
     }
@@ -75,7 +84,8 @@ fn read_number(file: [u8], edit at: Size) -> Int? {
 pub fn read_header(file: [u8]) -> Header {
   claim if succeeds { result.size <= file.size }
 
-  if not file.starts_with("P6") { fail Problem.not_ppm }
+  encoding =
+    Encoding.all.first_where(each => file.starts_with(each.magic)) else fail Problem.not_ppm
 
   var at: Size = 2
   width = read_number(file, edit at) else fail Problem.bad_header
@@ -89,27 +99,37 @@ pub fn read_header(file: [u8]) -> Header {
   last = file.get(at) else fail Problem.cut_short
   if not whitespace.has(last) { fail Problem.bad_header }
 
-  Header { width, height, maxval, size: at + 1 }
+  Header { encoding, width, height, maxval, size: at + 1 }
 }
 
 // Reads the picture from `raster`, which is all of the file that follows the header.
 pub fn read_raster(header: Header, raster: [u8]) -> Image {
   claim if succeeds {
-    result.width == header.width and result.height == header.height
+    result.width == header.width
+      and result.height == header.height
+      and result.maxval == header.maxval
   }
 
-  // A damaged header can promise any size, so nothing is allocated until that has been checked.
+  // A damaged header can promise any size, so no reader allocates more than the file can fill.
   count = header.width.checked_mul(header.height) else fail Problem.cut_short
-  sample_size = header.bytes_per_sample()
-  if count > raster.size / (3 * sample_size) { fail Problem.cut_short }
-  if raster.skip(count * 3 * sample_size, whitespace) < raster.size { fail Problem.extra_data }
+  pixels = match header.encoding {
+    :raw => read_raw(raster, count, header.bytes_per_sample())
+    :plain => read_plain(raster, count)
+  }
 
-  pixels = List.filled_by(count, index => raw_pixel(raster, index, sample_size))
   if not pixels.all(pixel => image.is_within(pixel, header.maxval)) {
     fail Problem.above_maxval(header.maxval)
   }
 
   Image(header.width, header.height, header.maxval, pixels)
+}
+
+fn read_raw(raster: [u8], count: Extent, sample_size: SampleSize) -> List<Pixel> {
+  claim if succeeds { result.size == count }
+
+  if count > raster.size / (3 * sample_size) { fail Problem.cut_short }
+  if raster.skip(count * 3 * sample_size, whitespace) < raster.size { fail Problem.extra_data }
+  List.filled_by(count, index => raw_pixel(raster, index, sample_size))
 }
 
 fn raw_pixel(raster: [u8], index: Size, sample_size: SampleSize) -> Pixel {
@@ -121,14 +141,47 @@ fn raw_pixel(raster: [u8], index: Size, sample_size: SampleSize) -> Pixel {
   })
 }
 
+fn read_plain(raster: [u8], count: Extent) -> List<Pixel> {
+  claim if succeeds { result.size == count }
+
+  var pixels = List<Pixel>(), at: Size = 0
+  for _ in 0..count {
+    var pixel: Pixel = [0, 0, 0]
+    for edit sample in pixel {
+      if skip_blanks(raster, at) == raster.size { fail Problem.cut_short }
+      number = read_number(raster, edit at) else fail Problem.bad_sample
+      sample = u16.of(number) else fail Problem.bad_sample
+    }
+
+    pixels.push(pixel)
+  }
+
+  if skip_blanks(raster, at) < raster.size { fail Problem.extra_data }
+  pixels
+}
+
 // Appends the picture's pixels to `file`, in the form that the header describes.
 pub fn write_raster(edit file: List<u8>, header: Header, picture: Image) {
   require picture.maxval == header.maxval
 
-  file.reserve(picture.pixels.size * 3 * header.bytes_per_sample())
+  match header.encoding {
+    :raw => write_raw(edit file, picture, header.bytes_per_sample())
+    :plain => write_plain(edit file, picture)
+  }
+}
+
+fn write_raw(edit file: List<u8>, picture: Image, sample_size: SampleSize) {
+  require sample_size == 2 or picture.maxval <= 255
+
+  file.reserve(picture.pixels.size * 3 * sample_size)
   for pixel in picture.pixels {
     for sample in pixel {
-      if header.bytes_per_sample() == 1 { file.push(u8(sample)) } else { file.put_be16(sample) }
+      if sample_size == 1 { file.push(u8(sample)) } else { file.put_be16(sample) }
     }
   }
+}
+
+// A pixel to a line keeps well under the format's limit of 70 characters.
+fn write_plain(edit file: List<u8>, picture: Image) {
+  for pixel in picture.pixels { file.extend("{pixel[0]} {pixel[1]} {pixel[2]}\n") }
 }

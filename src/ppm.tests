@@ -12,7 +12,8 @@ test "a header may have comments and any whitespace" {
     "P6\n# made by hand\n#\n4 # wide\r\n2\n255\n",
     "P6#a\n4#b\n2#c\n255#d\n",
   )
-  expect read_header("{text}\n 1") == Header { width: 4, height: 2, maxval: 255, size: text.size }
+  expect read_header("{text}\n 1")
+    == Header { encoding: :raw, width: 4, height: 2, maxval: 255, size: text.size }
 }
 
 test "samples that look like whitespace or a comment are samples" {
@@ -38,15 +39,33 @@ test "a damaged file is refused" {
   expect decode("P6 1 1 255\nabcP6 1 1 255\nabc") fails Problem.extra_data
 }
 
-test "what's written reads back the same" (maxval: Maxval, first: Pixel, others: List<Pixel>) {
+test "plain samples may be laid out in any way" {
+  file = each("P3 2 1 999 1 2 3 40 500 999", "P3\r\n2 1\r\n999\r\n1\t2  003 # a\n40 500\n999\n# b")
+  expect decode(file).pixels == [[1, 2, 3], [40, 500, 999]]
+}
+
+test "a damaged plain file is refused" {
+  expect decode(each("P3 1 1 9 1 2\n", "P3 2000000000 1000000000 9 1 2 3")) fails Problem.cut_short
+  expect decode("P3 1 1 9 1 {each("x", "-2", "2.5", "65536")} 3") fails Problem.bad_sample
+  expect decode("P3 1 1 9 1 10 3") fails Problem.above_maxval(9)
+  expect decode("P3 1 1 9 1 2 3 4") fails Problem.extra_data
+}
+
+test "what's written reads back the same" (
+  encoding: Encoding,
+  maxval: Maxval,
+  first: Pixel,
+  others: List<Pixel>,
+) {
   pixels = ([first] + others).map(pixel => arrays.map(pixel, sample => min(sample, u16(maxval))))
-  var file = concat(["P6\n{pixels.size} 1\n{maxval}\n"])
+  var file = concat(["{encoding.magic}\n{pixels.size} 1\n{maxval}\n"])
   write_raster(edit file, read_header(file), Image(pixels.size, 1, maxval, pixels))
   expect decode(file).pixels == pixels
 }
 
 test "a changed byte or an early end doesn't crash or hang the reader" (at: u8, new_byte: u8?) {
-  var file = concat(["P6 # note\n2 1\n65535\nabcdefghijkl\n"])
+  var file =
+    concat([each("P6 # note\n2 1\n65535\nabcdefghijkl\n", "P3 2 1 99 1 2 3 # note\n40 50 60\n")])
   index = Int(at) % file.size
   if new_byte is some(byte) { file[index] = byte } else { file.truncate(index) }
   _ = tasks.isolated(
