@@ -8,8 +8,8 @@ import ./panorama { Request }
 
 // Levels the horizon of an equirectangular panorama, and prints the correction that it applied.
 data Options {
-  input: cli.File,           // the tilted panorama, as PPM
-  output: cli.File,          // where to save the leveled one
+  input: cli.FileOrDash,     // the tilted panorama as PPM, or - for standard input
+  output: cli.FileOrDash,    // where to save the leveled one, or - for standard output
   pitch: Degrees?,           // raise the center of the picture by this much
   roll: Degrees?,            // turn the picture clockwise about its center by this much
   horizon: (Point, Point)?,  // or level two points on the true horizon, each a column and a row
@@ -34,19 +34,37 @@ const bad_input: u8 = 1
 const bad_usage: u8 = 2
 const io_failure: u8 = 3
 
-fn run(options: Options) -> u8 {
-  (input, output) = (options.input.path(), options.output.path())
-  if io.is_same_file(input, output) {
-    return io.report(bad_usage, "level: the output would overwrite the input")
+fn is_standard_output(output: cli.FileOrDash) -> Bool {
+  output.text() is "-" | "/dev/stdout" | "/dev/fd/1" | "/proc/self/fd/1"
+}
+
+// Returns none if saving the output would replace the input.
+fn read_unless_output(input: Path?, output: Path?) -> List<u8>? {
+  if output is some(target) {
+    if input is some(source) {
+      if io.is_same_file(source, target) { return none }
+    } else if io.stat(target) is some(existing) and io.open_stdin() is some(redirected) {
+      return if redirected.stat().is_same_file(existing) { none } else { redirected.read_all() }
+    }
   }
 
-  file = io.read(input)
+  io.reader_or_stdin(input).read_all()
+}
+
+fn run(options: Options) -> u8 {
+  output = options.output.path()
+  file = read_unless_output(options.input.path(), output)
+    else return io.report(bad_usage, "level: the output would overwrite the input")
+
   leveled = panorama.level(file, options.request()) catch e {
     return io.report(bad_input, "level: {options.input}: {e}")
   }
 
-  io.save(output, leveled.file)
-  Console.print(leveled.applied.as_options())
+  io.save_or_print(output, add => add(leveled.file))
+
+  // The correction mustn't end up inside the picture.
+  line = leveled.applied.as_options()
+  if is_standard_output(options.output) { io.print_error(line) } else { Console.print(line) }
   0
 }
 

@@ -20,6 +20,13 @@ test "saves the leveled picture, and prints the correction" with scenarios {
   })
 }
 
+test "in a pipeline, the correction goes to standard error" with scenarios {
+  with_tool(() => {
+    expect run_command("- - --roll 180", input: small)
+      == CommandResult { stdout: upside_down, stderr: "--pitch 0 --roll 180\n" }
+  })
+}
+
 test "a plain picture stays plain" with scenarios {
   with_tool(() => {
     write_file("in", "P3\n2 1\n1000\n1 2 3 400 500 1000\n")
