@@ -3,13 +3,12 @@ import ./correction { Correction, Degrees }
 import ./image { Point }
 import ./sphere { Ray, Sphere }
 
-pub type Problem = outside(mark: Point, width: Int, height: Int) | same_place | opposite
+pub type Problem = outside(Point, Sphere) | same_place | opposite
 
 pub Problem is Shown {
   fn text(self) -> LogLine {
     match self {
-      :outside(mark, width, height) =>
-        "the point {mark.x},{mark.y} is outside the picture, which is {width}x{height}"
+      :outside(mark, view) => "the point {mark.x},{mark.y} is outside the picture, which is {i128(view.height) * 2}x{view.height}"
       :same_place => "both points are in the same place, so many horizons pass through them"
       :opposite => "the points are exactly opposite, so many horizons pass through them. Mark two that are about a quarter of the width apart"
     }
@@ -32,13 +31,15 @@ fn zenith(first: Ray, second: Ray) -> Ray {
 
 // A millionth of a degree is short to print, and is under 0.01 pixels at a width of a million.
 // Adding 0 turns -0 into 0.
-fn rounded_degrees(radians: F64) -> Degrees { radians.to_degrees().round_to(6) + 0.0 }
+fn rounded_degrees(radians: F64) -> Degrees {
+  Degrees.of(radians.to_degrees().round_to(6) + 0.0) else panic("the angle of a ray is finite")
+}
 
 pub fn correction_through(view: Sphere, first: Point, second: Point) -> Correction {
   claim if succeeds { levels(result, view, first) and levels(result, view, second) }
 
   for mark in [first, second] {
-    if not view.contains(mark) { fail Problem.outside(mark, 2 * view.height, view.height) }
+    if not view.contains(mark) { fail Problem.outside(mark, view) }
   }
 
   up = zenith(view.ray_through(first), view.ray_through(second))

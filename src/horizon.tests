@@ -19,8 +19,8 @@ test "a level horizon needs no correction" {
 
 test "points outside the picture are refused" {
   (x, y) = each((-0.6, 5.0), (359.6, 5.0), (5.0, -0.6), (5.0, 179.6), (1e300, 5.0))
-  expect through(180, x, y, 50, 50) fails Problem.outside(Point { x, y }, 360, 180)
-  expect through(180, 50, 50, x, y) fails Problem.outside(Point { x, y }, 360, 180)
+  expect through(180, x, y, 50, 50) fails Problem.outside(Point { x, y }, Sphere { height: 180 })
+  expect through(180, 50, 50, x, y) fails Problem.outside(Point { x, y }, Sphere { height: 180 })
 }
 
 test "points that don't settle the horizon are refused" {

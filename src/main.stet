@@ -1,5 +1,7 @@
 // The command: reads the options and the input, saves the leveled panorama, and prints the
 // correction.
+must only panic explicitly
+
 import cli
 import io
 import ./correction { Correction, Degrees }

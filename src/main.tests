@@ -58,6 +58,17 @@ test "a picture that isn't twice as wide as high is refused, with its size" with
   })
 }
 
+test "a height that's too large to double is refused like any other" with scenarios {
+  with_tool(() => {
+    write_file("in", "P6 2 9223372036854775807 255\nabc")
+    expect_refusal(
+      "in out --pitch 1",
+      1,
+      "in: it's 2x9223372036854775807, but a panorama's width has to be twice its height",
+    )
+  })
+}
+
 test "a damaged or missing file is refused" with scenarios {
   with_tool(() => {
     write_file("short", "P6 4 2 255\nabc")

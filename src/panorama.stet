@@ -25,7 +25,9 @@ pub fn level(take file: List<u8>, request: Request) -> Leveled {
   }
 
   header = ppm.read_header(file)
-  if header.width != 2 * header.height {
+
+  // Doubling the height instead could overflow.
+  if header.width % 2 != 0 or header.width / 2 != header.height {
     fail WrongShape { width: header.width, height: header.height }
   }
 
