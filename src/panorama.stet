@@ -24,6 +24,24 @@ pub fn level(take file: List<u8>, request: Request) -> Leveled {
     result.file == old file
   }
 
+  // A picture is refused for its shape exactly when that's wrong, and the failure has its size.
+  claim if ppm.read_header(old file) returns given {
+    if given.width == 2 * given.height {
+      never (fails WrongShape { .. })
+    } else {
+      fails WrongShape { width, height } and width == given.width and height == given.height
+    }
+  }
+
+  // The output has the input's header, and so its size. A raw one has just that many pixels.
+  claim if succeeds and ppm.read_header(old file) returns given {
+    result.file.starts_with((old file)[..given.size])
+      and if given.encoding is :raw and not result.applied.is_zero() {
+        result.file.size
+          == given.size + given.width * given.height * ppm.raw_pixel_size(given.maxval)
+      }
+  }
+
   header = ppm.read_header(file)
 
   // Doubling the height instead could overflow.

@@ -51,6 +51,10 @@ fn Header.bytes_per_sample(self) -> SampleSize {
   if @maxval > 255 { 2 } else { 1 }
 }
 
+pub spec fn raw_pixel_size(maxval: Maxval) -> Int {
+  if maxval < 256 { 3 } else { 6 }
+}
+
 // Returns the position after the comment that starts at `at`, or `at` if there's none. A comment
 // runs from a # up to the next line break.
 fn skip_comment(file: [u8], at: Size) -> Size {
@@ -163,6 +167,10 @@ fn read_plain(raster: [u8], count: Extent) -> List<Pixel> {
 // Appends the picture's pixels to `file`, in the form that the header describes.
 pub fn write_raster(edit file: List<u8>, header: Header, picture: Image) {
   require picture.maxval == header.maxval
+  claim file.starts_with(old file)
+  claim if header.encoding is :raw {
+    file.size == (old file).size + picture.pixels.size * raw_pixel_size(header.maxval)
+  }
 
   match header.encoding {
     :raw => write_raw(edit file, picture, header.bytes_per_sample())
