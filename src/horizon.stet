@@ -29,6 +29,12 @@ fn zenith(first: Ray, second: Ray) -> Ray {
   if normal.y < 0 { normal * -1.0 } else { normal }
 }
 
+// Whether the marks are so close, or so nearly opposite, that a slip in placing one tilts the
+// horizon by over ten times as much.
+pub fn is_shaky(view: Sphere, first: Point, second: Point) -> Bool {
+  view.ray_through(first).cross(view.ray_through(second)).length() < 0.1
+}
+
 // A millionth of a degree is short to print, and is under 0.01 pixels at a width of a million.
 // Adding 0 turns -0 into 0.
 fn rounded_degrees(radians: F64) -> Degrees {

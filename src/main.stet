@@ -64,6 +64,12 @@ fn run(options: Options) -> u8 {
 
   io.save_or_print(output, add => add(leveled.file))
 
+  if leveled.is_shaky {
+    Log.line(
+      "level: warning: the points are very close or almost opposite, so the horizon may be far off"
+    )
+  }
+
   // The correction mustn't end up inside the picture.
   line = leveled.applied.as_options()
   if is_standard_output(options.output) { io.print_error(line) } else { Console.print(line) }

@@ -109,6 +109,16 @@ test "points that can't be used are refused" with scenarios {
   })
 }
 
+test "points that barely settle the horizon are used, with a warning" with scenarios {
+  second = each("0.05,0.5", "1.95,0.5")
+  with_tool(() => {
+    expect run_command("in out --horizon 0,0.5 {second}") == CommandResult {
+      stdout: "--pitch 0 --roll 0\n",
+      stderr: "level: warning: the points are very close or almost opposite, so the horizon may be far off\n",
+    }
+  })
+}
+
 test "points that are already level copy the file exactly" with scenarios {
   with_tool(() => {
     expect run_command("in out --horizon -0.5,0.5 2,0.5")

@@ -8,7 +8,11 @@ import ./sphere { Sphere }
 // The two ways to ask for a correction.
 pub type Request = angles(Correction) | marks(Point, Point)
 
-pub data Leveled { file: List<u8>, applied: Correction }
+pub data Leveled {
+  file: List<u8>,
+  applied: Correction,
+  is_shaky: Bool,  // the correction came from marks that barely settle the horizon
+}
 
 pub data WrongShape { width: Int, height: Int }
 
@@ -49,17 +53,18 @@ pub fn level(take file: List<u8>, request: Request) -> Leveled {
     fail WrongShape { width: header.width, height: header.height }
   }
 
-  applied = match request {
-    :angles(asked) => asked
+  view = Sphere { height: header.height }
+  (applied, is_shaky) = match request {
+    :angles(asked) => (asked, false)
     :marks(first, second) =>
-      horizon.correction_through(Sphere { height: header.height }, first, second)
+      (horizon.correction_through(view, first, second), horizon.is_shaky(view, first, second))
   }
 
   // This comes before the test for zero, so that a damaged file is refused either way.
   source = ppm.read_raster(header, file[header.size..])
-  if applied.is_zero() { return Leveled { file, applied } }
+  if applied.is_zero() { return Leveled { file, applied, is_shaky } }
 
   var output = copy file[..header.size]
   ppm.write_raster(edit output, header, applied.apply(source))
-  Leveled { file: output, applied }
+  Leveled { file: output, applied, is_shaky }
 }
