@@ -40,7 +40,7 @@ pub fn level(take file: List<u8>, request: Request) -> Leveled {
   // The output has the input's header, and so its size. A raw one has just that many pixels.
   claim if succeeds and ppm.read_header(old file) returns given {
     result.file.starts_with((old file)[..given.size])
-      and if given.encoding is :raw and not result.applied.is_zero() {
+      and if given.encoding is :raw and (result.applied.pitch != 0 or result.applied.roll != 0) {
         result.file.size
           == given.size + given.width * given.height * ppm.raw_pixel_size(given.maxval)
       }
