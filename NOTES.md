@@ -18,3 +18,21 @@
 5. Both points that I marked end up on the middle row, within half a pixel.
 6. The correction that's printed is the one that was applied, so reusing it gives the same result.
 7. My original is never overwritten, and a run that fails leaves no half-written picture.
+
+## Other rules
+- The output keeps the input's header, comments included, and so its encoding and maximum value.
+- Samples are blended as they're stored, with no gamma conversion, since a PPM doesn't reliably say
+  which curve it uses.
+- A file with a sample above its maximum value, or with more data after its last pixel (such as a
+  second picture), is refused, even for a zero correction. Trailing whitespace is allowed, and in a
+  P3 so are comments.
+- A correction has to be given, as angles or as points but not both. An angle is any finite number.
+- A point may have fractions. Whole numbers are pixel centers, so x runs from -0.5 to the width less
+  0.5, and y likewise. A point outside that is refused.
+- Points within about 6 degrees of each other, or of being opposite, are used with a warning.
+- Two points never turn the picture over: the side of their horizon that has the top of the picture
+  is taken for the sky. If they're in one column, that can be either side. A shot that's upside down
+  needs `--roll`.
+- A correction from points is rounded to a millionth of a degree before it's applied and printed.
+- The center of the picture never moves sideways, so the panorama keeps its heading.
+- An output file that exists is replaced, unless it's the input.
