@@ -1,4 +1,3 @@
-import arrays
 import ./image { Image, Pixel }
 
 fn through(height: Int, x1: F64, y1: F64, x2: F64, y2: F64) -> Correction {
@@ -44,8 +43,8 @@ test "any two pixels end up on the middle row, unless they're the same or opposi
   rows: [u16; 2],
 ) {
   height = Int(extra_rows) + 1
-  [x1, x2] = arrays.map(columns, column => Int(column) % (2 * height))
-  [y1, y2] = arrays.map(rows, row => Int(row) % height)
+  (x1, x2) = (Int(columns[0]) % (2 * height), Int(columns[1]) % (2 * height))
+  (y1, y2) = (Int(rows[0]) % height, Int(rows[1]) % height)
   (first, second) = (Point { x: F64(x1), y: F64(y1) }, Point { x: F64(x2), y: F64(y2) })
   if x1 == x2 and y1 == y2 {
     expect correction_through(Sphere { height }, first, second) fails Problem.same_place

@@ -1,5 +1,4 @@
 // A picture in memory, and its color at any point.
-import arrays
 import shading { Rgb, rgb }
 
 // A width or a height.
@@ -84,5 +83,9 @@ pub fn Image.blend_at(self, point: Point) -> Pixel {
   upper = @color(column, row).mix(@color(column + 1, row), across)
   lower = @color(column, row + 1).mix(@color(column + 1, row + 1), across)
   color = upper.mix(lower, down)
-  arrays.map([color.r, color.g, color.b], value => nearest_sample(value, @maxval))
+  [
+    nearest_sample(color.r, @maxval),
+    nearest_sample(color.g, @maxval),
+    nearest_sample(color.b, @maxval),
+  ]
 }

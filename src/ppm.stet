@@ -1,5 +1,4 @@
 // Reads and writes PPM files.
-import arrays
 import ./image { Extent, Image, Maxval, Pixel }
 
 const whitespace = ascii_set(" \t\n\r\x0b\x0c")
@@ -133,16 +132,18 @@ fn read_raw(raster: [u8], count: Extent, sample_size: SampleSize) -> List<Pixel>
 
   if count > raster.size / (3 * sample_size) { fail Problem.cut_short }
   if raster.skip(count * 3 * sample_size, whitespace) < raster.size { fail Problem.extra_data }
-  List.filled_by(count, index => raw_pixel(raster, index, sample_size))
+  List.filled_by(count, index => [
+    raw_sample(raster, 3 * index, sample_size),
+    raw_sample(raster, 3 * index + 1, sample_size),
+    raw_sample(raster, 3 * index + 2, sample_size),
+  ])
 }
 
-fn raw_pixel(raster: [u8], index: Size, sample_size: SampleSize) -> Pixel {
-  require (index + 1) * 3 * sample_size <= raster.size
+fn raw_sample(raster: [u8], index: Size, sample_size: SampleSize) -> u16 {
+  require (index + 1) * sample_size <= raster.size
 
-  arrays.map([0, 1, 2], channel => {
-    at = (index * 3 + channel) * sample_size
-    if sample_size == 1 { u16(raster[at]) } else { u16(raster[at]) * 256 + u16(raster[at + 1]) }
-  })
+  at = index * sample_size
+  if sample_size == 1 { u16(raster[at]) } else { u16(raster[at]) * 256 + u16(raster[at + 1]) }
 }
 
 fn read_plain(raster: [u8], count: Extent) -> List<Pixel> {

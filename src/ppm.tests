@@ -57,7 +57,11 @@ test "what's written reads back the same" (
   first: Pixel,
   others: List<Pixel>,
 ) {
-  pixels = ([first] + others).map(pixel => arrays.map(pixel, sample => min(sample, u16(maxval))))
+  var pixels = [first] + others
+  for edit pixel in pixels {
+    for edit sample in pixel { sample = min(sample, u16(maxval)) }
+  }
+
   var file = concat(["{encoding.magic}\n{pixels.size} 1\n{maxval}\n"])
   write_raster(edit file, read_header(file), Image(pixels.size, 1, maxval, pixels))
   expect decode(file).pixels == pixels
