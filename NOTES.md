@@ -8,6 +8,9 @@
   reach across the pole to the far side of the row. The bottom is the same.
 - **What if the two points are the same, or exactly opposite?** Any number of horizons pass through
   them, so they're refused. The crest and the trough of the wave are such a pair.
+- **How far can rule 7 reach?** The program can't see that a pipe comes from the original, so
+  `cat a.ppm | level - a.ppm` replaces it. With `> a.ppm`, the shell empties it before the program
+  starts. And a wrong command line is reported on standard error before the input is known.
 
 ## Rules that must always hold
 1. Every source pixel that's read lies inside the picture: columns wrap around the width, and rows
@@ -36,3 +39,6 @@
 - A correction from points is rounded to a millionth of a degree before it's applied and printed.
 - The center of the picture never moves sideways, so the panorama keeps its heading.
 - An output file that exists is replaced, unless it's the input.
+- A run is refused, with exit code 2, if the output, standard output or standard error is the input
+  file. If standard error is, there's no message. A terminal or a socket may be both input and output.
+- If the system won't say which file a standard stream is, the run stops with exit code 3.

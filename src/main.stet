@@ -6,6 +6,7 @@ import cli
 import io
 import ./correction { Correction, Degrees }
 import ./image { Point }
+import ./original
 import ./panorama { Request }
 
 // Levels the horizon of an equirectangular panorama, and prints the correction that it applied.
@@ -40,24 +41,22 @@ fn is_standard_output(output: cli.FileOrDash) -> Bool {
   output.text() is "-" | "/dev/stdout" | "/dev/fd/1" | "/proc/self/fd/1"
 }
 
-// Returns none if saving the output would replace the input.
-fn read_unless_output(input: Path?, output: Path?) -> List<u8>? {
-  if output is some(target) {
-    if input is some(source) {
-      if io.is_same_file(source, target) { return none }
-    } else if io.stat(target) is some(existing) and io.open_stdin() is some(redirected) {
-      return if redirected.stat().is_same_file(existing) { none } else { redirected.read_all() }
-    }
+fn run(options: Options) -> u8 {
+  (input, output) = (options.input.path(), options.output.path())
+  source = original.find(input)
+
+  // There's nowhere to say why, since the message would go into the input too.
+  if original.is_reached_by(source, "/dev/stderr") { return bad_usage }
+
+  if original.is_reached_by(source, output else "/dev/stdout") {
+    return io.report(bad_usage, "level: the output would overwrite the input")
   }
 
-  io.reader_or_stdin(input).read_all()
-}
+  if original.is_reached_by(source, "/dev/stdout") {
+    return io.report(bad_usage, "level: printing the correction would overwrite the input")
+  }
 
-fn run(options: Options) -> u8 {
-  output = options.output.path()
-  file = read_unless_output(options.input.path(), output)
-    else return io.report(bad_usage, "level: the output would overwrite the input")
-
+  file = io.reader_or_stdin(input).read_all()
   leveled = panorama.level(file, options.request()) catch e {
     return io.report(bad_input, "level: {options.input}: {e}")
   }

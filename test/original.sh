@@ -1,0 +1,61 @@
+#!/bin/sh
+# Tries each way that a write by the built program, $PROGRAM, could reach its input. It starts in an
+# empty folder.
+set -eu
+
+printf 'P6\n4 2\n255\naaabbbcccdddeeefffggghhh' > original.ppm
+printf 'P6\n4 2\n255\nhhhgggfffeeedddcccbbbaaa' > upside-down.ppm
+cp original.ppm in.ppm
+ln -s in.ppm symbolic.ppm
+ln in.ppm hard.ppm
+
+# Takes the operands and redirections, and the message that's expected.
+refused() {
+  code=0
+  eval "\"\$PROGRAM\" --roll 180 $1" > printed 2> err || code=$?
+  if [ "$code" != 2 ] || [ "$(cat err)" != "$2" ] || [ -s printed ] || [ -e out.ppm ] ||
+    ! cmp in.ppm original.ppm; then
+    echo "level $1: exit code $code: $(cat err)"
+    exit 1
+  fi
+}
+
+by_output='level: the output would overwrite the input'
+by_correction='level: printing the correction would overwrite the input'
+for input in in.ppm symbolic.ppm '- < in.ppm' '- <> in.ppm' '/dev/stdin < in.ppm'; do
+  for name in in.ppm symbolic.ppm hard.ppm; do
+    refused "$input $name" "$by_output"
+    for how in '<>' '>>'; do
+      refused "$input - 1$how $name" "$by_output"
+      refused "$input /dev/stdout 1$how $name" "$by_output"
+      refused "$input /dev/fd/3 3$how $name" "$by_output"
+      refused "$input out.ppm 1$how $name" "$by_correction"
+
+      # A message would damage the input too.
+      refused "$input - 2$how $name" ''
+      refused "$input out.ppm 2$how $name" ''
+      refused "$input - 1$how $name 2>&1" ''
+    done
+  done
+done
+
+# Standard input is still that file when some of it has been read.
+printf 'x\n' | cat - original.ppm > both.ppm
+cp both.ppm both-original.ppm
+code=0
+{ read -r _; "$PROGRAM" - both.ppm --roll 180 2> err; } < both.ppm || code=$?
+test "$code" = 2
+cmp both.ppm both-original.ppm
+
+# Any other file may be written, even one with the same contents.
+for run in '- out.ppm < in.ppm' '- out.ppm <> in.ppm' 'in.ppm - 1<> out.ppm' '- - < in.ppm > out.ppm'; do
+  cp original.ppm out.ppm
+  eval "\"\$PROGRAM\" --roll 180 $run" > printed 2> err
+  cmp out.ppm upside-down.ppm
+done
+
+# A device that's both input and output isn't overwritten, so this gets as far as reading it.
+code=0
+"$PROGRAM" - - --roll 180 < /dev/null > /dev/null 2> err || code=$?
+test "$code" = 1
+grep -q "isn't a PPM" err
