@@ -37,8 +37,16 @@ const bad_input: u8 = 1
 const bad_usage: u8 = 2
 const io_failure: u8 = 3
 
+// Ask before saving, which may put a new file under the name.
 fn is_standard_output(output: cli.FileOrDash) -> Bool {
-  output.text() is "-" | "/dev/stdout" | "/dev/fd/1" | "/proc/self/fd/1"
+  path = output.path() else return true
+  output.text() is "/dev/stdout" | "/dev/fd/1" or io.is_same_file(path, "/dev/stdout")
+}
+
+fn print_correction(applied: Correction, picture_is_printed: Bool) {
+  // The correction mustn't end up inside the picture.
+  line = applied.as_options()
+  if picture_is_printed { io.print_error(line) } else { io.write_stdout("{line}\n") }
 }
 
 fn run(options: Options) -> u8 {
@@ -61,6 +69,7 @@ fn run(options: Options) -> u8 {
     return io.report(bad_input, "level: {options.input}: {e}")
   }
 
+  picture_is_printed = is_standard_output(options.output)
   io.save_or_print(output, add => add(leveled.file))
 
   if leveled.is_shaky {
@@ -69,9 +78,7 @@ fn run(options: Options) -> u8 {
     )
   }
 
-  // The correction mustn't end up inside the picture.
-  line = leveled.applied.as_options()
-  if is_standard_output(options.output) { io.print_error(line) } else { Console.print(line) }
+  print_correction(leveled.applied, picture_is_printed)
   0
 }
 

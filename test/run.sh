@@ -8,7 +8,21 @@ printf 'P6\n4 2\n255\nhhhgggfffeeedddcccbbbaaa' > upside-down.ppm
 test "$("$PROGRAM" in.ppm out.ppm --roll 180)" = "--pitch 0 --roll 180"
 cmp out.ppm upside-down.ppm
 
-for output in - /dev/stdout; do
+# The correction stays out of the picture, however standard output is named.
+ln -s /dev/stdout link
+for output in - /dev/stdout /dev/fd/1 /proc/self/fd/1 /dev/./stdout link; do
   cat in.ppm | "$PROGRAM" - "$output" --roll 180 2> err | cmp - upside-down.ppm
   test "$(cat err)" = "--pitch 0 --roll 180"
+done
+
+"$PROGRAM" in.ppm out.ppm --roll 180 > out.ppm 2> err
+cmp out.ppm upside-down.ppm
+test "$(cat err)" = "--pitch 0 --roll 180"
+
+# A picture or a correction that can't be printed is reported.
+for output in - out.ppm; do
+  code=0
+  "$PROGRAM" in.ppm "$output" --roll 180 > /dev/full 2> err || code=$?
+  test "$code" = 3
+  grep -q 'the disk is full' err
 done
