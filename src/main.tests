@@ -69,6 +69,18 @@ test "a height that's too large to double is refused like any other" with scenar
   })
 }
 
+test "marks on a picture that's far smaller than its header says don't cause a crash"
+    with scenarios {
+  with_tool(() => {
+    write_file("in", "P6 2000000000000 1000000000000 255\nabc")
+    expect_refusal(
+      "in out --horizon 100000000000,400000000000 700000000000,300000000000",
+      1,
+      "in: it ends before its last pixel",
+    )
+  })
+}
+
 test "a damaged or missing file is refused" with scenarios {
   with_tool(() => {
     write_file("short", "P6 4 2 255\nabc")

@@ -53,6 +53,10 @@ pub fn level(take file: List<u8>, request: Request) -> Leveled {
     fail WrongShape { width: header.width, height: header.height }
   }
 
+  // This comes first, so that a damaged file is refused whatever the correction. Until then, the
+  // height may be one at which no correction could be accurate to half a pixel.
+  source = ppm.read_raster(header, file[header.size..])
+
   view = Sphere { height: header.height }
   (applied, is_shaky) = match request {
     :angles(asked) => (asked, false)
@@ -60,8 +64,6 @@ pub fn level(take file: List<u8>, request: Request) -> Leveled {
       (horizon.correction_through(view, first, second), horizon.is_shaky(view, first, second))
   }
 
-  // This comes before the test for zero, so that a damaged file is refused either way.
-  source = ppm.read_raster(header, file[header.size..])
   if applied.is_zero() { return Leveled { file, applied, is_shaky } }
 
   var output = copy file[..header.size]
