@@ -30,14 +30,25 @@ pub fn Correction.destination(self, view: Sphere, point: Point) -> Point {
   view.point_on(@rotation().rotate(view.ray_through(point)))
 }
 
+fn Correction.to_source(self) -> space.Mat3<F64> { space.Mat3.from_quat(@rotation().inverse()) }
+
+// Returns the point of the source that the output shows at `point`.
+pub fn Correction.origin(self, view: Sphere, point: Point) -> Point {
+  view.point_on(@to_source().apply(view.ray_through(point)))
+}
+
 // Gives each output pixel the color that its ray had in the source.
 pub fn Correction.apply(self, source: Image) -> Image {
   require source.width == 2 * source.height
   claim result.width == source.width and result.height == source.height
   claim result.maxval == source.maxval
+  claim every index, pixel in result.pixels {
+    center = Point { x: F64(index % source.width), y: F64(index / source.width) }
+    pixel == source.blend_at(@origin(Sphere { height: source.height }, center))
+  }
 
   view = Sphere { height: source.height }
-  to_source = space.Mat3.from_quat(@rotation().inverse())
+  to_source = @to_source()
   longitudes = List.filled_by(source.width, column => view.longitude(F64(column)))
   latitudes = List.filled_by(source.height, row => view.latitude(F64(row)))
   pixels = parallel.filled_by(source.pixels.size, index => {

@@ -118,3 +118,25 @@ test "matches a plain model" (height: Height, seed: Int, pitch: i16, roll: i16) 
 test "matches the model when rays pass through the poles" {
   expect_model(each(1, 3, 8, 9), 1, each(0.0, 90.0, -90.0), each(0.0, 20.0, 90.0, -90.0))
 }
+
+test "at any size, a pixel comes from where the model says" (
+  extra_rows: u16,
+  at: [u32; 2],
+  pitch: i16,
+  roll: i16,
+) {
+  view = Sphere { height: Int(extra_rows) + 1 }
+  (column, row) = (Int(at[0]) % (2 * view.height), Int(at[1]) % view.height)
+  correction = Correction { pitch: F64(pitch) / 100, roll: F64(roll) / 100 }
+  (x, y) = model_source(
+    view.height,
+    correction.pitch.to_radians(),
+    correction.roll.to_radians(),
+    column,
+    row,
+  )
+  origin = correction.origin(view, Point { x: F64(column), y: F64(row) })
+
+  // The model's acos loses half of its digits at a pole.
+  expect view.distance(origin, Point { x, y }) < 0.001
+}

@@ -62,6 +62,10 @@ pub fn correction_through(view: Sphere, first: Point, second: Point) -> Correcti
   found
 }
 
-fn levels(found: Correction, view: Sphere, mark: Point) -> Bool {
-  found.destination(view, mark).y.is_near(view.center().y, 0.5)
+// Whether the output's middle row shows a point that's within half a pixel of the mark.
+// `destination` says where to look, and `origin`, which the picture is made by, confirms it.
+pub fn levels(found: Correction, view: Sphere, mark: Point) -> Bool {
+  landing = found.destination(view, mark)
+  shown = found.origin(view, Point { x: landing.x, y: view.center().y })
+  landing.y.is_near(view.center().y, 0.5) and view.distance(shown, mark) <= 0.5
 }

@@ -29,11 +29,24 @@ test "points that don't settle the horizon are refused" {
   expect through(180, 10, 80, 190, 99) fails Problem.opposite
 }
 
+test "the check at run time allows half a pixel, and no more" {
+  height = each(2, 9, 180, 8192)
+  view = Sphere { height }
+  (rows_off, is_level) =
+    each((0.0, true), (0.499, true), (-0.499, true), (0.501, false), (-0.501, false))
+
+  // A pitch of a quarter of a row brings this mark to `rows_off` below the middle.
+  mark = Point { x: F64(height) - 0.5, y: F64(height - 1) / 2 + 0.25 + rows_off }
+  expect levels(Correction { pitch: 45 / F64(height), roll: 0 }, view, mark) == is_level
+}
+
 fn expect_leveled(height: Int, first: Point, second: Point) {
   view = Sphere { height }
   found = correction_through(view, first, second)
   for mark in [first, second] {
-    expect found.destination(view, mark).y.is_near(F64(height - 1) / 2, 0.01)
+    landing = found.destination(view, mark)
+    expect landing.y.is_near(F64(height - 1) / 2, 0.01)
+    expect view.distance(found.origin(view, landing), mark) < 1e-6
   }
 }
 

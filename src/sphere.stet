@@ -52,3 +52,9 @@ pub fn Sphere.point_on(self, ray: Ray) -> Point {
     y: @center().y - latitude / @radians_per_pixel(),
   }
 }
+
+// How far apart two points are on the sphere, in rows. Two that meet at the seam or at a pole are
+// no distance apart.
+pub fn Sphere.distance(self, first: Point, second: Point) -> F64 {
+  space.angle_between(@ray_through(first), @ray_through(second)) / @radians_per_pixel()
+}
