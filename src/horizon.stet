@@ -41,7 +41,16 @@ fn rounded_degrees(radians: F64) -> Degrees {
   Degrees.of(radians.to_degrees().round_to(6) + 0.0) else panic("the angle of a ray is finite")
 }
 
+// Both marks are in the picture, and they're neither the same nor opposite, to within a billionth
+// of a radian.
+pub spec fn are_usable(view: Sphere, first: Point, second: Point) -> Bool {
+  view.contains(first)
+    and view.contains(second)
+    and not (view.ray_through(first).cross(view.ray_through(second)).length() < 1e-9)
+}
+
 pub fn correction_through(view: Sphere, first: Point, second: Point) -> Correction {
+  claim succeeds == are_usable(view, first, second)
   claim if succeeds { levels(result, view, first) and levels(result, view, second) }
 
   for mark in [first, second] {

@@ -28,6 +28,15 @@ pub fn level(take file: List<u8>, request: Request) -> Leveled {
     result.file == old file
   }
 
+  // The correction that's applied puts both marks on the middle row.
+  claim if succeeds
+      and request is :marks(first, second)
+      and ppm.read_header(old file) returns given {
+    every mark in [first, second] {
+      horizon.levels(result.applied, Sphere { height: given.height }, mark)
+    }
+  }
+
   // A picture is refused for its shape exactly when that's wrong, and the failure has its size.
   claim if ppm.read_header(old file) returns given {
     if given.width == 2 * given.height {
