@@ -1,5 +1,8 @@
 // Reads and writes PPM files.
+part ppm_lemmas
+
 import ./image { Extent, Image, Maxval, Pixel }
+import ./ppm_format as format
 
 const whitespace = ascii_set(" \t\n\r\x0b\x0c")
 const line_breaks = ascii_set("\n\r")
@@ -59,6 +62,7 @@ pub spec fn raw_pixel_size(maxval: Maxval) -> Int {
 fn skip_comment(file: [u8], at: Size) -> Size {
   require at <= file.size
   claim at <= result <= file.size
+  claim result == if file.get(at) == '#' { format.line_end(file, at + 1) } else { at }
 
   if file.get(at) != '#' { return at }
   at + (file[at..].find_in(line_breaks) else file.size - at)
@@ -68,9 +72,20 @@ fn skip_comment(file: [u8], at: Size) -> Size {
 fn skip_blanks(file: [u8], start: Size) -> Size {
   require start <= file.size
   claim start <= result <= file.size
+  claim result == format.blanks_end(file, start)
 
   var at = file.skip(start, whitespace)
-  while file.get(at) == '#' { at = file.skip(skip_comment(file, at), whitespace) }
+  proof skipping_spaces(file, start, at)
+  while file.get(at) == '#' {
+    invariant start <= at <= file.size
+    invariant format.blanks_end(file, at) == format.blanks_end(file, start)
+    invariant at == file.size or not format.is_space(file[at])
+
+    line_end = skip_comment(file, at)
+    at = file.skip(line_end, whitespace)
+    proof skipping_spaces(file, line_end, at)
+  }
+
   at
 }
 
@@ -78,6 +93,7 @@ fn skip_blanks(file: [u8], start: Size) -> Size {
 fn read_number(file: [u8], edit at: Size) -> Int? {
   require at <= file.size
   claim old at <= at <= file.size
+  claim at == format.number_end(file, old at) and result == format.number_at(file, old at)
 
   start = skip_blanks(file, at)
   at = file.skip(start, digits)
@@ -86,6 +102,10 @@ fn read_number(file: [u8], edit at: Size) -> Int? {
 
 pub fn read_header(file: [u8]) -> Header {
   claim if succeeds { result.size <= file.size }
+  claim if succeeds { format.has_header(file, result) }
+  claim every header: Header {
+    if format.has_header(file, header) { succeeds and result == header }
+  }
 
   encoding =
     Encoding.all.first_where(each => file.starts_with(each.magic)) else fail Problem.not_ppm
