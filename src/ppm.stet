@@ -133,7 +133,11 @@ pub fn read_raster(header: Header, raster: [u8]) -> Image {
       and result.maxval == header.maxval
   }
 
+  claim succeeds == format.is_whole(header, raster)
+  claim if succeeds { format.has_pixels(header, raster, result.pixels) }
+
   // A damaged header can promise any size, so no reader allocates more than the file can fill.
+  proof pixels_take_room(header, raster)
   count = header.width.checked_mul(header.height) else fail Problem.cut_short
   pixels = match header.encoding {
     :raw => read_raw(raster, count, header.bytes_per_sample())
@@ -149,6 +153,14 @@ pub fn read_raster(header: Header, raster: [u8]) -> Image {
 
 fn read_raw(raster: [u8], count: Extent, sample_size: SampleSize) -> List<Pixel> {
   claim if succeeds { result.size == count }
+  spec end = 3 * count * sample_size
+  claim succeeds
+    == (end <= raster.size and every at in end..raster.size { format.is_space(raster[at]) })
+  claim if succeeds {
+    every index in 0..3 * count {
+      format.raw_sample(raster, index, sample_size == 2) == Int(result[index / 3][index % 3])
+    }
+  }
 
   if count > raster.size / (3 * sample_size) { fail Problem.cut_short }
   if raster.skip(count * 3 * sample_size, whitespace) < raster.size { fail Problem.extra_data }
@@ -161,6 +173,7 @@ fn read_raw(raster: [u8], count: Extent, sample_size: SampleSize) -> List<Pixel>
 
 fn raw_sample(raster: [u8], index: Size, sample_size: SampleSize) -> u16 {
   require (index + 1) * sample_size <= raster.size
+  claim format.raw_sample(raster, index, sample_size == 2) == Int(result)
 
   at = index * sample_size
   if sample_size == 1 { u16(raster[at]) } else { u16(raster[at]) * 256 + u16(raster[at + 1]) }
@@ -168,21 +181,49 @@ fn raw_sample(raster: [u8], index: Size, sample_size: SampleSize) -> u16 {
 
 fn read_plain(raster: [u8], count: Extent) -> List<Pixel> {
   claim if succeeds { result.size == count }
+  claim succeeds
+    == ((every index in 0..3 * count {
+      format.plain_sample(raster, index) is some(value) and value <= 65535
+    }) and format.blanks_end(raster, format.numbers_end(raster, 3 * count)) == raster.size)
+
+  claim if succeeds {
+    every index in 0..3 * count {
+      format.plain_sample(raster, index) == Int(result[index / 3][index % 3])
+    }
+  }
 
   var pixels = List<Pixel>(), at: Size = 0
-  for _ in 0..count {
-    var pixel: Pixel = [0, 0, 0]
-    for edit sample in pixel {
-      if skip_blanks(raster, at) == raster.size { fail Problem.cut_short }
-      number = read_number(raster, edit at) else fail Problem.bad_sample
-      sample = u16.of(number) else fail Problem.bad_sample
+  for done in 0..count {
+    invariant pixels.size == done and at == format.numbers_end(raster, 3 * done)
+    invariant every index in 0..3 * done {
+      format.plain_sample(raster, index) == Int(pixels[index / 3][index % 3])
     }
 
-    pixels.push(pixel)
+    prove format.plain_sample(raster, 3 * done) == format.number_at(raster, at)
+    red = read_plain_sample(raster, edit at)
+    prove at == format.numbers_end(raster, 3 * done + 1)
+    prove format.plain_sample(raster, 3 * done + 1) == format.number_at(raster, at)
+    green = read_plain_sample(raster, edit at)
+    prove at == format.numbers_end(raster, 3 * done + 2)
+    prove format.plain_sample(raster, 3 * done + 2) == format.number_at(raster, at)
+    blue = read_plain_sample(raster, edit at)
+    pixels.push([red, green, blue])
   }
 
   if skip_blanks(raster, at) < raster.size { fail Problem.extra_data }
   pixels
+}
+
+fn read_plain_sample(raster: [u8], edit at: Size) -> u16 {
+  require at <= raster.size
+  claim succeeds == (format.number_at(raster, old at) is some(value) and value <= 65535)
+  claim if succeeds {
+    at == format.number_end(raster, old at) and format.number_at(raster, old at) == Int(result)
+  }
+
+  if skip_blanks(raster, at) == raster.size { fail Problem.cut_short }
+  number = read_number(raster, edit at) else fail Problem.bad_sample
+  u16.of(number) else fail Problem.bad_sample
 }
 
 // Appends the picture's pixels to `file`, in the form that the header describes.

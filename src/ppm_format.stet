@@ -1,5 +1,6 @@
 // What a good PPM file is, for claims to use. None of this runs, and it calls none of the reader or
 // the writer, so that a slip in those can't change it too.
+import ./image { Pixel }
 import ./ppm { Header }
 
 pub spec fn is_space(byte: u8) -> Bool { byte is ' ' | '\t' | '\n' | '\r' | 0x0b | 0x0c }
@@ -58,4 +59,53 @@ pub spec fn has_header(file: [u8], header: Header) -> Bool {
     and last < file.size
     and is_space(file[last])
     and header.size == last + 1
+}
+
+// Where the first `count` numbers end.
+pub spec fn numbers_end(text: [u8], count: Int) -> Int {
+  decreases count
+  claim 0 <= result <= text.size
+
+  if count <= 0 { 0 } else { number_end(text, numbers_end(text, count - 1)) }
+}
+
+// The sample at this index of a P3's raster, which is all that follows the header.
+pub spec fn plain_sample(raster: [u8], index: Int) -> Int? {
+  number_at(raster, numbers_end(raster, index))
+}
+
+// The same for a P6, whose samples take one byte or two.
+pub spec fn raw_sample(raster: [u8], index: Int, is_wide: Bool) -> Int? {
+  if not is_wide { return Int(try raster.get(index)) }
+  Int(try raster.get(2 * index)) * 256 + Int(try raster.get(2 * index + 1))
+}
+
+pub spec fn sample(header: Header, raster: [u8], index: Int) -> Int? {
+  match header.encoding {
+    :raw => raw_sample(raster, index, header.maxval >= 256)
+    :plain => plain_sample(raster, index)
+  }
+}
+
+// The raster has all the samples that the header promises, none is above the maximum, and only
+// blanks follow them.
+pub spec fn is_whole(header: Header, raster: [u8]) -> Bool {
+  count = 3 * header.width * header.height
+  raw_size = if header.maxval >= 256 { 2 * count } else { count }
+  (every index in 0..count {
+    sample(header, raster, index) is some(value) and value <= header.maxval
+  })
+    and match header.encoding {
+      :raw => raw_size <= raster.size and every at in raw_size..raster.size { is_space(raster[at]) }
+      :plain => blanks_end(raster, numbers_end(raster, count)) == raster.size
+    }
+}
+
+// The raster is whole, and holds just these pixels.
+pub spec fn has_pixels(header: Header, raster: [u8], pixels: [Pixel]) -> Bool {
+  is_whole(header, raster)
+    and pixels.size == header.width * header.height
+    and every index in 0..3 * pixels.size {
+      sample(header, raster, index) == Int(pixels[index / 3][index % 3])
+    }
 }
