@@ -229,7 +229,9 @@ fn read_plain_sample(raster: [u8], edit at: Size) -> u16 {
 // Appends the picture's pixels to `file`, in the form that the header describes.
 pub fn write_raster(edit file: List<u8>, header: Header, picture: Image) {
   require picture.maxval == header.maxval
+  require picture.width == header.width and picture.height == header.height
   claim file.starts_with(old file)
+  claim format.has_pixels(header, file[(old file).size..], picture.pixels)
   claim if header.encoding is :raw {
     file.size == (old file).size + picture.pixels.size * raw_pixel_size(header.maxval)
   }
@@ -242,10 +244,29 @@ pub fn write_raster(edit file: List<u8>, header: Header, picture: Image) {
 
 fn write_raw(edit file: List<u8>, picture: Image, sample_size: SampleSize) {
   require sample_size == 2 or picture.maxval <= 255
+  spec start = (old file).size
+  claim file.starts_with(old file) and file.size == start + 3 * picture.pixels.size * sample_size
+  claim every index in 0..3 * picture.pixels.size {
+    format.raw_sample(file[start..], index, sample_size == 2)
+      == Int(picture.pixels[index / 3][index % 3])
+  }
 
   file.reserve(picture.pixels.size * 3 * sample_size)
-  for pixel in picture.pixels {
-    for sample in pixel {
+  for done, pixel in picture.pixels {
+    invariant file.starts_with(old file) and file.size == start + 3 * done * sample_size
+    invariant every index in 0..3 * done {
+      format.raw_sample(file[start..], index, sample_size == 2)
+        == Int(picture.pixels[index / 3][index % 3])
+    }
+
+    for channel, sample in pixel {
+      invariant file.starts_with(old file)
+        and file.size == start + (3 * done + channel) * sample_size
+      invariant every index in 0..3 * done + channel {
+        format.raw_sample(file[start..], index, sample_size == 2)
+          == Int(picture.pixels[index / 3][index % 3])
+      }
+
       if sample_size == 1 { file.push(u8(sample)) } else { file.put_be16(sample) }
     }
   }
@@ -253,5 +274,15 @@ fn write_raw(edit file: List<u8>, picture: Image, sample_size: SampleSize) {
 
 // A pixel to a line keeps well under the format's limit of 70 characters.
 fn write_plain(edit file: List<u8>, picture: Image) {
-  for pixel in picture.pixels { file.extend("{pixel[0]} {pixel[1]} {pixel[2]}\n") }
+  claim file.starts_with(old file)
+  claim lists_pixels(file[(old file).size..], picture.pixels, picture.pixels.size)
+
+  for done, pixel in picture.pixels {
+    invariant file.starts_with(old file)
+    invariant lists_pixels(file[(old file).size..], picture.pixels, done)
+
+    spec written = file[(old file).size..]
+    file.extend("{pixel[0]} {pixel[1]} {pixel[2]}\n")
+    proof one_more_pixel(written, picture.pixels, done, file[(old file).size..])
+  }
 }
