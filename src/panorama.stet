@@ -3,6 +3,7 @@ import ./correction { Correction }
 import ./horizon
 import ./image { Point }
 import ./ppm
+import ./ppm_format as format
 import ./sphere { Sphere }
 
 // The two ways to ask for a correction.
@@ -22,7 +23,24 @@ pub WrongShape is Shown {
   }
 }
 
+// A whole picture of the right shape, with any angles or with marks that settle its horizon.
+pub spec fn can_be_leveled(file: [u8], given: ppm.Header, request: Request) -> Bool {
+  format.has_header(file, given)
+    and given.width == 2 * given.height
+    and format.is_whole(given, file[given.size..])
+    and if request is :marks(first, second) {
+      horizon.are_usable(Sphere { height: given.height }, first, second)
+    }
+}
+
 pub fn level(take file: List<u8>, request: Request) -> Leveled {
+  // A good picture is never refused, and nothing else is accepted.
+  claim every given: ppm.Header {
+    if can_be_leveled(old file, given, request) { succeeds }
+  }
+
+  claim if succeeds { can_be_leveled(old file, ppm.read_header(old file), request) }
+
   claim if succeeds and request is :angles(asked) { identical(result.applied, asked) }
   claim if succeeds and result.applied.pitch == 0 and result.applied.roll == 0 {
     result.file == old file
@@ -55,6 +73,18 @@ pub fn level(take file: List<u8>, request: Request) -> Leveled {
       }
   }
 
+  // In either encoding, the output is a whole picture of the input's size.
+  claim if succeeds and ppm.read_header(old file) returns given {
+    format.has_header(result.file, given) and format.is_whole(given, result.file[given.size..])
+  }
+
+  // Its pixels are the input's, turned by the correction that's reported.
+  claim if succeeds and (result.applied.pitch != 0 or result.applied.roll != 0) {
+    given = ppm.read_header(old file)
+    source = ppm.read_raster(given, (old file)[given.size..])
+    format.has_pixels(given, result.file[given.size..], result.applied.apply(source).pixels)
+  }
+
   header = ppm.read_header(file)
 
   // Doubling the height instead could overflow.
@@ -77,5 +107,6 @@ pub fn level(take file: List<u8>, request: Request) -> Leveled {
 
   var output = copy file[..header.size]
   ppm.write_raster(edit output, header, applied.apply(source))
+  proof ppm.header_is_kept(file, header, output)
   Leveled { file: output, applied, is_shaky }
 }

@@ -129,3 +129,19 @@ proof fn one_more_pixel(text: [u8], pixels: [Pixel], done: Int, longer: [u8]) {
   one_more_number(with_red, 3 * done + 1, pixels[done][1], ' ', with_green)
   one_more_number(with_green, 3 * done + 2, pixels[done][2], '\n', longer)
 }
+
+// A header reads the same whatever follows it.
+pub proof fn header_is_kept(file: [u8], header: Header, output: [u8]) {
+  require format.has_header(file, header), output.starts_with(file[..header.size])
+  claim format.has_header(output, header)
+
+  prove start_alike(file, output, header.size)
+
+  width_end = format.number_end(file, 2)
+  height_end = format.number_end(file, width_end)
+  maxval_end = format.number_end(file, height_end)
+  same_number(file, output, header.size, 2)
+  same_number(file, output, header.size, width_end)
+  same_number(file, output, header.size, height_end)
+  if file[maxval_end] == '#' { same_line(file, output, header.size, maxval_end + 1) }
+}
