@@ -29,6 +29,12 @@ Options is cli.Cli {
 }
 
 fn Options.request(self) -> Request {
+  claim match result {
+    :marks(first, second) => identical(@horizon, some((first, second)))
+    :angles(asked) =>
+      @horizon is none and asked.pitch == (@pitch else 0) and asked.roll == (@roll else 0)
+  }
+
   if @horizon is some((first, second)) { return :marks(first, second) }
   :angles(Correction { pitch: @pitch else 0, roll: @roll else 0 })
 }
@@ -37,30 +43,83 @@ const bad_input: u8 = 1
 const bad_usage: u8 = 2
 const io_failure: u8 = 3
 
+const standard_output: Path = "/dev/stdout"
+const standard_error: Path = "/dev/stderr"
+
+// Nothing else changes a file, and only `run` saves.
+claim never uses files except [files.read, save]
+claim never uses save except [run]
+
+fn save(output: Path?, picture: [u8]) { io.save_or_print(output, add => add(picture)) }
+
 // Ask before saving, which may put a new file under the name.
 fn is_standard_output(output: cli.FileOrDash) -> Bool {
   path = output.path() else return true
-  output.text() is "/dev/stdout" | "/dev/fd/1" or io.is_same_file(path, "/dev/stdout")
+  output.text() is "/dev/stdout" | "/dev/fd/1" or io.is_same_file(path, standard_output)
 }
 
 fn print_correction(applied: Correction, picture_is_printed: Bool) {
+  claim before io.print_error(text) { text == applied.as_options() }
+  claim before io.write_stdout(text) {
+    not picture_is_printed and text == applied.as_options().bytes + ['\n']
+  }
+
+  claim io.print_error called or io.write_stdout called
+
   // The correction mustn't end up inside the picture.
   line = applied.as_options()
   if picture_is_printed { io.print_error(line) } else { io.write_stdout("{line}\n") }
 }
 
 fn run(options: Options) -> u8 {
+  // What's saved and what's printed come from one leveling, of what was read, as the options ask.
+  claim panorama.level.calls.size <= 1
+  claim never uses Stdout except [save, print_correction]
+  claim before io.reader_or_stdin(path) { path == options.input.path() }
+  claim before panorama.level(file, request) {
+    identical(request, options.request())
+      and any io.Reader.read_all(_, _) returned contents { file == contents }
+  }
+
+  claim before save(target, picture) {
+    target == options.output.path()
+      and any panorama.level(_, _) returned leveled { picture == leveled.file }
+  }
+
+  claim before print_correction(applied, _) {
+    save returned _
+      and any panorama.level(_, _) returned leveled { identical(applied, leveled.applied) }
+  }
+
+  claim if succeeds and result == 0 { save returned _ and print_correction returned _ }
+
+  // Nothing is saved until each place that's written to has been found not to be the input.
+  claim before save(target, _) {
+    any original.find(input) returned source {
+      input == options.input.path()
+        and (any original.is_reached_by(asked, path) returned false {
+          asked == source and path == (target else standard_output)
+        })
+        and (any original.is_reached_by(asked, path) returned false {
+          asked == source and path == standard_output
+        })
+        and (any original.is_reached_by(asked, path) returned false {
+          asked == source and path == standard_error
+        })
+    }
+  }
+
   (input, output) = (options.input.path(), options.output.path())
   source = original.find(input)
 
   // There's nowhere to say why, since the message would go into the input too.
-  if original.is_reached_by(source, "/dev/stderr") { return bad_usage }
+  if original.is_reached_by(source, standard_error) { return bad_usage }
 
-  if original.is_reached_by(source, output else "/dev/stdout") {
+  if original.is_reached_by(source, output else standard_output) {
     return io.report(bad_usage, "level: the output would overwrite the input")
   }
 
-  if original.is_reached_by(source, "/dev/stdout") {
+  if original.is_reached_by(source, standard_output) {
     return io.report(bad_usage, "level: printing the correction would overwrite the input")
   }
 
@@ -70,7 +129,7 @@ fn run(options: Options) -> u8 {
   }
 
   picture_is_printed = is_standard_output(options.output)
-  io.save_or_print(output, add => add(leveled.file))
+  save(output, leveled.file)
 
   if leveled.is_shaky {
     Log.line(
