@@ -140,3 +140,13 @@ test "at any size, a pixel comes from where the model says" (
   // The model's acos loses half of its digits at a pole.
   expect view.distance(origin, Point { x, y }) < 0.001
 }
+
+// An angle of -0 is printed as 0, and at a pole or on the seam, atan2 heeds the sign of a zero.
+test "-0 gives the same picture as 0" (height: Height, seed: Int) {
+  source = noise(height, seed)
+  angle = each(45.0, 90.0, -90.0, 180.0)
+  expect Correction { pitch: -0.0, roll: angle }.apply(source)
+    == Correction { pitch: 0, roll: angle }.apply(source)
+  expect Correction { pitch: angle, roll: -0.0 }.apply(source)
+    == Correction { pitch: angle, roll: 0 }.apply(source)
+}

@@ -74,6 +74,30 @@ test "marks at a pole, on the seam, in one column or almost opposite are leveled
   expect_leveled(180, Point { x: 89.5, y: 80 }, Point { x, y })
 }
 
+test "marks that are a hair from the same or opposite are refused or leveled, at any size" (
+  extra_rows: u16,
+  at: [u16; 2],
+  slip: [i8; 2],
+  places: u8,
+) {
+  view = Sphere { height: Int(extra_rows) + 1 }
+  height = F64(view.height)
+  first = Point { x: F64(at[0]) / 65535 * height - 0.5, y: F64(at[1]) / 65535 * height - 0.5 }
+  (x, y) = each((first.x, first.y), (first.x + height, height - 1 - first.y))
+  hair = 0.1.powi(Int(places) % 12)
+  second = Point {
+    x: (x + F64(slip[0]) * hair).clamp(-0.5, 2 * height - 0.5),
+    y: (y + F64(slip[1]) * hair).clamp(-0.5, height - 0.5),
+  }
+
+  // A billionth of a radian is under a ten-thousandth of a row at these heights.
+  apart = view.distance(first, second)
+  expect_leveled(view.height, first, second) catch problem {
+    expect (problem is :same_place and apart < 1e-4)
+      or (problem is :opposite and apart > height - 1e-4)
+  }
+}
+
 test "the marks' order doesn't matter, and the sky stays on top" (columns: [u8; 2], rows: [u8; 2]) {
   (x1, x2) = (F64(columns[0]), F64(columns[1]) + 0.5)
   found = through(256, x1, F64(rows[0]), x2, F64(rows[1]))

@@ -1,5 +1,8 @@
 // These tests run the real main on a simulated machine.
-import server/scenarios { CommandResult, check_all_or_nothing, read_file, run_command, write_file }
+import server/scenarios {
+  CommandResult, check_all_or_nothing, check_concurrent, read_file, read_file_bytes, run_command,
+  write_file,
+}
 
 const small = "P6\n# a note\n4 2\n255\naaabbbcccdddeeefffggghhh"
 const upside_down = "P6\n# a note\n4 2\n255\nhhhgggfffeeedddcccbbbaaa"
@@ -90,6 +93,22 @@ test "a damaged or missing file is refused" with scenarios {
   })
 }
 
+test "each kind of damage is named" with scenarios {
+  (file, reason) = each(
+    ("GIF89a", "it isn't a PPM picture, which starts with P6 or P3"),
+    ("P6 2 1", "its header doesn't give a width, a height and a maximum value"),
+    ("P6 0 0 255\n", "it's 0x0, so it has no pixels"),
+    ("P6 2 1 0\nabcdef", "its maximum value is 0, but has to be from 1 to 65535"),
+    ("P3 2 1 9 1 2 3 4 5 x", "a pixel has a value that isn't a whole number from 0 to 65535"),
+    ("P3 2 1 9 1 2 3 4 5 10", "a pixel is above its maximum value of 9"),
+    ("P6 2 1 255\nabcdefg", "it has more data after its last pixel"),
+  )
+  with_tool(() => {
+    write_file("in", file)
+    expect_refusal("in out --pitch 0", 1, "in: {reason}")
+  })
+}
+
 test "a correction has to be given, as numbers" with scenarios {
   options = each("", "--pitch nan", "--roll inf", "--roll 1e999", "--pitch up")
   with_tool(() => {
@@ -145,6 +164,7 @@ test "the printed correction gives the same picture again" with scenarios {
     "--horizon 0.3,0.7 3.1,0.2",
     "--pitch -32.3456789012345 --roll 1e-9",
     "--roll 1e25",
+    "--pitch -0 --roll 45",
   )
   with_tool(() => {
     first = run_command("in out {options}")
@@ -152,6 +172,24 @@ test "the printed correction gives the same picture again" with scenarios {
     expect run_command("in again {first.stdout.trim()}") == first
     expect read_file("again") == read_file("out")
   })
+}
+
+fn expect_repeated(asked: Correction) {
+  with_tool(() => {
+    printed = run_command("in out --pitch {asked.pitch} --roll {asked.roll}").stdout.trim()
+    ["--pitch", pitch, "--roll", roll] = printed.words().list() else panic("printed {printed}")
+    expect pitch.to_float() == asked.pitch and roll.to_float() == asked.roll
+    expect run_command("in again {printed}") == CommandResult { stdout: "{printed}\n" }
+    expect read_file_bytes("again") == read_file_bytes("out")
+  })
+}
+
+test "the printed angles are the given ones, to the last digit" (asked: Correction) with scenarios {
+  expect_repeated(asked)
+}
+
+test "so are the longest ones" with scenarios {
+  expect_repeated(Correction { pitch: each(5e-324, -0.0, 0.1 + 0.2), roll: -F64.max_value() })
 }
 
 test "the input is never overwritten" with scenarios {
@@ -166,4 +204,8 @@ test "whatever fails, the output is the old one or the whole new one" with scena
     write_file("out", "an earlier result")
     check_all_or_nothing("in out --roll 180")
   })
+}
+
+test "two runs that save the same output leave one whole picture" with scenarios {
+  with_tool(() => check_concurrent("in out --roll 180", "in out --pitch 30"))
 }
