@@ -77,7 +77,6 @@ fn skip_blanks(file: [u8], start: Size) -> Size {
   var at = file.skip(start, whitespace)
   proof skipping_spaces(file, start, at)
   while file.get(at) == '#' {
-    invariant start <= at <= file.size
     invariant format.blanks_end(file, at) == format.blanks_end(file, start)
     invariant at == file.size or not format.is_space(file[at])
 
@@ -199,13 +198,10 @@ fn read_plain(raster: [u8], count: Extent) -> List<Pixel> {
       format.plain_sample(raster, index) == Int(pixels[index / 3][index % 3])
     }
 
-    prove format.plain_sample(raster, 3 * done) == format.number_at(raster, at)
     red = read_plain_sample(raster, edit at)
     prove at == format.numbers_end(raster, 3 * done + 1)
-    prove format.plain_sample(raster, 3 * done + 1) == format.number_at(raster, at)
     green = read_plain_sample(raster, edit at)
     prove at == format.numbers_end(raster, 3 * done + 2)
-    prove format.plain_sample(raster, 3 * done + 2) == format.number_at(raster, at)
     blue = read_plain_sample(raster, edit at)
     pixels.push([red, green, blue])
   }
@@ -253,12 +249,6 @@ fn write_raw(edit file: List<u8>, picture: Image, sample_size: SampleSize) {
 
   file.reserve(picture.pixels.size * 3 * sample_size)
   for done, pixel in picture.pixels {
-    invariant file.starts_with(old file) and file.size == start + 3 * done * sample_size
-    invariant every index in 0..3 * done {
-      format.raw_sample(file[start..], index, sample_size == 2)
-        == Int(picture.pixels[index / 3][index % 3])
-    }
-
     for channel, sample in pixel {
       invariant file.starts_with(old file)
         and file.size == start + (3 * done + channel) * sample_size
@@ -278,7 +268,7 @@ fn write_plain(edit file: List<u8>, picture: Image) {
   claim lists_pixels(file[(old file).size..], picture.pixels, picture.pixels.size)
 
   for done, pixel in picture.pixels {
-    invariant file.starts_with(old file)
+    // What's been written so far reads back as the pixels that are done.
     invariant lists_pixels(file[(old file).size..], picture.pixels, done)
 
     spec written = file[(old file).size..]

@@ -14,10 +14,7 @@ proof fn numbers_take_room(text: [u8], count: Int) {
   decreases count
   claim count <= format.numbers_end(text, count)
 
-  if count > 0 {
-    numbers_take_room(text, count - 1)
-    prove format.plain_sample(text, count - 1) is not none
-  }
+  if count > 0 { numbers_take_room(text, count - 1) }
 }
 
 // So a count of pixels that overflows can't be that of a good file.
@@ -25,10 +22,6 @@ proof fn pixels_take_room(header: Header, raster: [u8]) {
   claim if format.is_whole(header, raster) { header.width * header.height <= raster.size }
 
   if format.is_whole(header, raster) and header.encoding is :plain {
-    prove every index in 0..3 * header.width * header.height {
-      format.sample(header, raster, index) == format.plain_sample(raster, index)
-    }
-
     numbers_take_room(raster, 3 * header.width * header.height)
   }
 }
@@ -38,18 +31,12 @@ spec fn start_alike(a: [u8], b: [u8], size: Int) -> Bool {
   0 <= size <= a.size and size <= b.size and every at in 0..size { a[at] == b[at] }
 }
 
-proof fn same_line(a: [u8], b: [u8], size: Int, at: Int) {
-  require start_alike(a, b, size), 0 <= at <= size, format.line_end(a, at) < size
-  claim format.line_end(b, at) == format.line_end(a, at)
-}
-
 proof fn same_blanks(a: [u8], b: [u8], size: Int, at: Int) {
   require start_alike(a, b, size), 0 <= at <= size, format.blanks_end(a, at) < size
   decreases size - at
   claim format.blanks_end(b, at) == format.blanks_end(a, at)
 
   if a[at] == '#' {
-    same_line(a, b, size, at + 1)
     same_blanks(a, b, size, format.line_end(a, at + 1))
   } else if format.is_space(a[at]) {
     same_blanks(a, b, size, at + 1)
@@ -62,9 +49,6 @@ proof fn same_number(a: [u8], b: [u8], size: Int, at: Int) {
   claim format.number_at(b, at) == format.number_at(a, at)
 
   same_blanks(a, b, size, at)
-  (from, to) = (format.blanks_end(a, at), format.number_end(a, at))
-  skip_is(b, from, ascii_set("0123456789"), to)
-  prove a[from..to] == b[from..to]
 }
 
 proof fn same_numbers(a: [u8], b: [u8], size: Int, count: Int) {
@@ -96,12 +80,8 @@ proof fn one_more_number(text: [u8], count: Int, value: u16, space: u8, longer: 
   }
 
   same_numbers(text, longer, text.size, count)
-  number_reads_back(value, 0)
   number_reads_back_at(longer, text.size, value)
-  prove '0' <= longer[text.size] <= '9'
   prove format.blanks_end(longer, text.size) == text.size
-  prove format.blanks_end(longer, format.numbers_end(text, count)) == text.size
-  prove longer[text.size..longer.size - 1] == decimal(value)
 }
 
 // The text has the samples of the first `done` pixels, and nothing else.
@@ -135,13 +115,9 @@ pub proof fn header_is_kept(file: [u8], header: Header, output: [u8]) {
   require format.has_header(file, header), output.starts_with(file[..header.size])
   claim format.has_header(output, header)
 
-  prove start_alike(file, output, header.size)
-
+  // The width, the height and the maximum value each end inside the header.
   width_end = format.number_end(file, 2)
-  height_end = format.number_end(file, width_end)
-  maxval_end = format.number_end(file, height_end)
   same_number(file, output, header.size, 2)
   same_number(file, output, header.size, width_end)
-  same_number(file, output, header.size, height_end)
-  if file[maxval_end] == '#' { same_line(file, output, header.size, maxval_end + 1) }
+  same_number(file, output, header.size, format.number_end(file, width_end))
 }
