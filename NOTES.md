@@ -41,4 +41,5 @@
 - An output file that exists is replaced, unless it's the input.
 - A run is refused, with exit code 2, if the output, standard output or standard error is the input
   file. If standard error is, there's no message. A terminal or a socket may be both input and output.
+- The correction goes to standard error whenever the output is standard output, by any name.
 - If the system won't say which file a standard stream is, the run stops with exit code 3.

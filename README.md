@@ -27,26 +27,54 @@ It prints the correction that it applied, in the form `--pitch 14 --roll -9`, re
 `-` stands for standard input or output. When the picture goes to standard output, the correction
 goes to standard error.
 
-The exit code is 1 if the picture or the points are refused, 2 for a wrong command line, and 3 if a
-file can't be read or written. A 16384x8192 picture takes about 5 seconds on four cores, and 2 GB of
-memory.
+The exit code is 1 if the picture or the points are refused, 2 for a wrong command line or one that
+would write into the input, and 3 if a file can't be read or written. A 16384x8192 picture takes
+about 5 seconds on four cores, and 2 GB of memory.
+
+A file that you name is saved whole or not at all. Standard output and pipes are written in order, so
+if a write to one fails, part of the picture may be there already.
 
 ## What's proved
-- Every source pixel that's read is inside the picture. Columns wrap, and rows are clamped.
-- With a zero correction, the result for a picture that's accepted is the input, byte for byte.
-- The result starts with the input's header, so it states the same size. A rotated P6 has exactly
-  that many pixels. For a P3, the count is only tested.
-- Once its header has been read, a picture is refused for its shape exactly when its width isn't
-  twice its height, and the refusal holds both numbers.
+`src/ppm_format.stet` says what a good PPM file is, without using the reader or the writer. The
+proofs about results cover runs that don't stop at one of the checks in the next section, or run out
+of memory.
+
+- Every source pixel that's read is inside the picture. Columns wrap, and rows are clamped. Which
+  four pixels are blended, and how, is only tested.
+- A picture is accepted exactly when it's a good PPM that's twice as wide as high, and any marks are
+  inside it and are neither the same nor opposite. The geometry that judges the marks is only tested.
+- A picture with a good header is refused for its shape exactly when its width isn't twice its
+  height, and the refusal holds both numbers.
+- With a zero correction, the result is the input, byte for byte.
+- The result is a good PPM with the input's header, and has exactly that many pixels, in a P3 as in
+  a P6.
+- With any other correction, each pixel of the result is the input's blend at the point that the
+  reported correction maps it back to. That this mapping is the right rotation is only tested.
+- The reported correction is the angles that you gave, or one that passed the check below for both of
+  your marks.
+- What's handed over to be saved is that result, for the input and the options that were given. The
+  correction that's printed is the reported one, and a run that levels a picture and exits with 0 has
+  done both. Writing the bytes and spelling the angles are only tested.
+- Nothing is saved until the output, standard output and standard error have each been compared with
+  the input and found to differ, and no other code changes a file. The comparison is only tested.
 - No input makes the program's own code index out of range or overflow.
 
 ## What's checked at run time
-- Each correction from two points is checked to put both within half a pixel of the middle row. The
-  program would stop if it didn't, or if an angle or a position that it worked out wasn't finite.
+- The half-pixel rule isn't proved, because of the trigonometry. Each correction from two points is
+  checked instead: both marks have to land within half a pixel of the middle row, and the mapping that
+  makes the picture has to lead from that row back to within half a pixel of each. The program would
+  stop if they didn't, or if an angle or a position that it worked out wasn't finite.
+- The limits in `package.stet` deny changes to any file but the output.
 
 ## What's only tested
-- The geometry and the blending, against a separate slow model, and that dots painted at the marked
-  points show up on the output's middle row.
-- Reading headers and pixels, accepting good files, refusing damaged ones, and the messages.
-- That the result is what gets saved, and that the printed correction gives the same picture again.
-- That the input is never overwritten, and that a crash or a full disk leaves no half-written file.
+- The geometry, against a separate slow model at heights up to 65536, and the blending, against one
+  on small pictures.
+- That the half-pixel check passes at those heights, even for marks that nearly coincide, and that it
+  fails for a mark that's just over half a pixel off.
+- That dots painted at the marks show up on the output's middle row, at 30, 31, 2047 and 4096 rows.
+- The command line, the messages and the exit codes.
+- That the saved file holds the result, that the printed correction stays out of it, and that this
+  correction gives the same picture again.
+- That the input is recognized under another name or behind a redirection, on Linux, and is left
+  alone. NOTES.md lists the cases that the program can't see.
+- That a crash, a full disk or a second run at the same time leaves no half-written file.
