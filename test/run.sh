@@ -26,3 +26,10 @@ for output in - out.ppm; do
   test "$code" = 3
   grep -q 'the disk is full' err
 done
+
+# So is a correction that's meant for standard error, though there's nowhere to say why.
+for redirection in '2> /dev/full' '2>&-'; do
+  code=0
+  eval "\"\$PROGRAM\" in.ppm - --horizon 0,0 1,0 $redirection" > out.ppm || code=$?
+  if [ "$code" != 3 ]; then echo "with $redirection, the exit code is $code"; exit 1; fi
+done
