@@ -4,6 +4,7 @@ must only panic explicitly
 
 import cli
 import io
+import unix { Stderr }
 import ./correction { Correction, Degrees }
 import ./image { Point }
 import ./original
@@ -64,7 +65,8 @@ fn print_correction(applied: Correction, picture_is_printed: Bool) {
     not picture_is_printed and text == applied.as_options().bytes + ['\n']
   }
 
-  claim io.print_error called or io.write_stdout called
+  // It only succeeds if a stream took the correction.
+  claim if succeeds { io.write_stdout returned _ or Stderr.write returned :done }
 
   // The correction mustn't end up inside the picture.
   line = applied.as_options()
