@@ -60,17 +60,20 @@ fn is_standard_output(output: cli.FileOrDash) -> Bool {
 }
 
 fn print_correction(applied: Correction, picture_is_printed: Bool) {
-  claim before io.print_error(text) { text == applied.as_options() }
-  claim before io.write_stdout(text) {
-    not picture_is_printed and text == applied.as_options().bytes + ['\n']
-  }
+  spec expected = applied.as_options().bytes + ['\n']
+  claim before Stderr.write(text) { text == expected }
+  claim before io.write_stdout(text) { not picture_is_printed and text == expected }
 
   // It only succeeds if a stream took the correction.
   claim if succeeds { io.write_stdout returned _ or Stderr.write returned :done }
 
   // The correction mustn't end up inside the picture.
-  line = applied.as_options()
-  if picture_is_printed { io.print_error(line) } else { io.write_stdout("{line}\n") }
+  line = "{applied.as_options()}\n"
+  if not picture_is_printed {
+    io.write_stdout(line)
+  } else if Stderr.write(line) is :failed(reason) {
+    fail io.error(standard_error, reason)
+  }
 }
 
 fn run(options: Options) -> u8 {
