@@ -1,0 +1,27 @@
+#!/bin/sh
+# Stops the built program, $PROGRAM, while it saves a large picture. It starts in an empty folder.
+set -eu
+
+{
+  printf 'P6\n8192 4096\n255\n'
+  head -c $((8192 * 4096 * 3)) /dev/zero
+} > in.ppm
+echo 'an earlier result' > earlier.ppm
+mkdir saved
+
+# A shell's background jobs ignore Ctrl-C, so that signal can't be tried here.
+for signal in TERM HUP; do
+  cp earlier.ppm saved/out.ppm
+  "$PROGRAM" in.ppm saved/out.ppm --roll 0 > printed 2> err &
+  job=$!
+
+  # The save has begun once there's a hidden file beside the output. A fast disk may finish first.
+  until set -- saved/.out*; [ -e "$1" ] || [ -s printed ] || [ -s err ]; do :; done
+  kill -s $signal $job 2> /dev/null || true
+  code=0
+  wait $job 2> /dev/null || code=$?
+
+  if [ "$(ls -A saved)" != out.ppm ]; then echo "$signal left" $(ls -A saved); exit 1; fi
+  if [ "$code" != 0 ]; then test "$(kill -l $code)" = $signal; fi
+  cmp -s saved/out.ppm in.ppm || { test "$code" != 0 && cmp saved/out.ppm earlier.ppm; }
+done
