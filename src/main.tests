@@ -1,8 +1,10 @@
 // These tests run the real main on a simulated machine.
 import server/scenarios {
   CommandResult, check_all_or_nothing, check_concurrent, read_file, read_file_bytes, run_command,
-  write_file,
+  write_file, main_host, set_disk_fault, start_command, wait,
 }
+
+import unix { SignalKind }
 
 const small = "P6\n# a note\n4 2\n255\naaabbbcccdddeeefffggghhh"
 const upside_down = "P6\n# a note\n4 2\n255\nhhhgggfffeeedddcccbbbaaa"
@@ -208,4 +210,29 @@ test "whatever fails, the output is the old one or the whole new one" with scena
 
 test "two runs that save the same output leave one whole picture" with scenarios {
   with_tool(() => check_concurrent("in out --roll 180", "in out --pitch 30"))
+}
+
+// In tenths of a second. With syncs of a second, this reaches past the end of a run.
+type Delay = Int where 0 <= it <= 30
+
+test "a signal at any moment leaves the old output or the whole new one, and no other file" (
+  delay: Delay,
+) with scenarios {
+  signal: SignalKind = each(:int, :term, :hup, :quit, :xcpu)
+  with_tool(() => {
+    write_file("out", "an earlier result")
+    set_disk_fault(:slow(1s), optional: true)
+    process = start_command("in out --roll 180")
+    wait(100ms * delay)
+    has_ended = process.exit_code() is not none
+    if not has_ended { process.signal(signal) }
+
+    expect process.wait_for_exit(10s) == if has_ended { 0 } else { Int(signal.exit_code()) }
+    expect main_host().edit_disk(disk => disk.files.keys().sorted()) == ["in", "out"]
+    if process.stdout().is_empty() {
+      expect read_file("out") == "an earlier result"
+    } else {
+      expect read_file("out") == upside_down and process.stdout() == "--pitch 0 --roll 180\n"
+    }
+  })
 }
