@@ -4,6 +4,7 @@ must only panic explicitly
 
 import cli
 import io
+import sockets { Signals }
 import unix { Stderr }
 import ./correction { Correction, Degrees }
 import ./image { Point }
@@ -51,7 +52,25 @@ const standard_error: Path = "/dev/stderr"
 claim never uses files except [files.read, save]
 claim never uses save except [run]
 
-fn save(output: Path?, picture: [u8]) { io.save_or_print(output, add => add(picture)) }
+// How long a save gets to clean up after a signal. It may be waiting for a slow card.
+const signal_grace = 60s
+
+fn save(output: Path?, picture: [u8]) {
+  // A stream leaves nothing behind, and may block for good, so a signal should end that at once.
+  if is_stream(output) { return io.save_or_print(output, add => add(picture)) }
+
+  // A file is written under a hidden name first, which a signal would otherwise leave behind.
+  (_, received) = sockets.until_signal([:int, :term, :hup, :quit, :xcpu], signal_grace, () => {
+    io.save_or_print(output, add => add(picture))
+  })
+
+  if received is some(signal) { Signals.exit_with_signal(signal) }
+}
+
+fn is_stream(output: Path?) -> Bool {
+  path = output else return true
+  io.stat(path) is some(existing) and existing.kind is not :file
+}
 
 // Ask before saving, which may put a new file under the name.
 fn is_standard_output(output: cli.FileOrDash) -> Bool {

@@ -12,6 +12,7 @@ mkdir saved
 # A shell's background jobs ignore Ctrl-C, so that signal can't be tried here.
 for signal in TERM HUP; do
   cp earlier.ppm saved/out.ppm
+  rm -f printed err
   "$PROGRAM" in.ppm saved/out.ppm --roll 0 > printed 2> err &
   job=$!
 
@@ -24,4 +25,12 @@ for signal in TERM HUP; do
   if [ "$(ls -A saved)" != out.ppm ]; then echo "$signal left" $(ls -A saved); exit 1; fi
   if [ "$code" != 0 ]; then test "$(kill -l $code)" = $signal; fi
   cmp -s saved/out.ppm in.ppm || { test "$code" != 0 && cmp saved/out.ppm earlier.ppm; }
+done
+
+# A run that's stuck on a pipe that nobody reads still stops at once.
+mkfifo pipe
+for output in pipe -; do
+  code=0
+  timeout -k 20 1 "$PROGRAM" in.ppm $output --roll 0 1<> pipe 2> err || code=$?
+  if [ "$code" != 124 ]; then echo "writing to $output, the exit code is $code"; exit 1; fi
 done
