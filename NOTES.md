@@ -10,7 +10,27 @@
   them, so they're refused. The crest and the trough of the wave are such a pair.
 - **How far can rule 7 reach?** The program can't see that a pipe comes from the original, so
   `cat a.ppm | level - a.ppm` replaces it. With `> a.ppm`, the shell empties it before the program
-  starts. And a wrong command line is reported on standard error before the input is known.
+  starts. And a wrong command line is reported on standard error before the input is known, so
+  `2>> a.ppm` adds the message to it. The first could be caught by refusing to replace a file that
+  has the same bytes as the piped input, but that would refuse a mere copy too. And a run that's
+  killed outright can't remove its hidden, half-written file.
+- **Should a run be refused if standard error goes into the picture?** It isn't, so
+  `level a.ppm - --roll 5 > b.ppm 2>&1` exits with 0, and b.ppm has the correction after its last
+  pixel. With `> b.ppm 2> b.ppm`, that overwrites its header. Refusing would also stop `2>&1 | less`.
+- **Should a P6 whose header ends in CR LF be read?** PPM ends a header with one byte, so the LF is
+  taken for the first sample, and the file is usually refused for having a byte too many. But if its
+  last byte is 9 to 13 or 32, that passes for trailing whitespace, and the picture is leveled with
+  its color channels shifted and no warning. Allowing nothing after a P6's last pixel would refuse
+  them all, along with good files that end in a newline.
+- **Should a P3 have to end in whitespace?** It needn't, so one that's cut off inside its very last
+  number is accepted, with the wrong blue in that pixel.
+- **Should two points be refused if their horizon runs through the poles?** That's so when they're in
+  one column, or half the width apart. They're leveled, with no warning of their own, but either side
+  may be taken for the sky, and swapping the points can change which. If the pitch comes to 90
+  degrees, the heading is arbitrary too.
+- **Are four pixels enough near the poles?** The spec asks for four, but the source's pixels are much
+  narrower there, so a tilt that brings them to the horizon skips some. A one-pixel dot within some
+  20 degrees of a pole can vanish. Averaging all that an output pixel covers would keep it.
 
 ## Rules that must always hold
 1. Every source pixel that's read lies inside the picture: columns wrap around the width, and rows
@@ -34,12 +54,15 @@
   0.5, and y likewise. A point outside that is refused.
 - Points within about 6 degrees of each other, or of being opposite, are used with a warning.
 - Two points never turn the picture over: the side of their horizon that has the top of the picture
-  is taken for the sky. If they're in one column, that can be either side. A shot that's upside down
-  needs `--roll`.
+  is taken for the sky. A shot that's upside down needs `--roll`.
 - A correction from points is rounded to a millionth of a degree before it's applied and printed.
 - The center of the picture never moves sideways, so the panorama keeps its heading.
 - An output file that exists is replaced, unless it's the input.
 - A run is refused, with exit code 2, if the output, standard output or standard error is the input
   file. If standard error is, there's no message. A terminal or a socket may be both input and output.
 - The correction goes to standard error whenever the output is standard output, by any name.
+- If the correction can't be printed, on either stream, the exit code is 3, though the picture has
+  been saved. A warning that can't be printed doesn't fail the run.
+- A signal during the save of a file takes effect once the save has been undone or finished, or after
+  a minute at most. If it was finished, the correction is still printed.
 - If the system won't say which file a standard stream is, the run stops with exit code 3.

@@ -25,14 +25,17 @@ It prints the correction that it applied, in the form `--pitch 14 --roll -9`, re
     for shot in shot-*.ppm; do ./level "$shot" "level-$shot" $correction; done
 
 `-` stands for standard input or output. When the picture goes to standard output, the correction
-goes to standard error.
+goes to standard error, so keep the two apart: with `2>&1`, it ends up in the picture.
 
 The exit code is 1 if the picture or the points are refused, 2 for a wrong command line or one that
-would write into the input, and 3 if a file can't be read or written. A 16384x8192 picture takes
-about 5 seconds on four cores, and 2 GB of memory.
+would write into the input, and 3 if a file can't be read or written or the correction can't be
+printed. A 16384x8192 picture takes about 5 seconds on four cores, and 2 GB of memory.
 
 A file that you name is saved whole or not at all. Standard output and pipes are written in order, so
 if a write to one fails, part of the picture may be there already.
+
+Ctrl-C during a save leaves nothing behind. A second Ctrl-C, `kill -9` or a power cut can leave a
+hidden file beside the output, whose name ends in `.saving~`. Saving that output again removes it.
 
 ## What's proved
 `src/ppm_format.stet` says what a good PPM file is, without using the reader or the writer. The
@@ -73,8 +76,9 @@ of memory.
   fails for a mark that's just over half a pixel off.
 - That dots painted at the marks show up on the output's middle row, at 30, 31, 2047 and 4096 rows.
 - The command line, the messages and the exit codes.
-- That the saved file holds the result, that the printed correction stays out of it, and that this
-  correction gives the same picture again.
+- That the saved file holds the result, that the printed correction stays out of it unless you send
+  standard error there too, and that this correction gives the same picture again.
 - That the input is recognized under another name or behind a redirection, on Linux, and is left
   alone. NOTES.md lists the cases that the program can't see.
-- That a crash, a full disk or a second run at the same time leaves no half-written file.
+- That a crash, a full disk or a second run at the same time never leaves the output half-written,
+  and that a signal such as Ctrl-C leaves no hidden file either.

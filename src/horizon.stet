@@ -25,7 +25,8 @@ fn zenith(first: Ray, second: Ray) -> Ray {
     fail if first.dot(second) > 0 { Problem.same_place } else { Problem.opposite }
   }
 
-  // Either side could be the sky. Taking the upper one means that the marks' order doesn't matter.
+  // Either side could be the sky. Taking the upper one means that the marks' order doesn't matter,
+  // unless their horizon runs through the poles, when neither side is the upper one.
   if normal.y < 0 { normal * -1.0 } else { normal }
 }
 
