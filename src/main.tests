@@ -111,6 +111,50 @@ test "each kind of damage is named" with scenarios {
   })
 }
 
+const crlf_reason = "its header ends in CRLF, but a P6's header has to end in a single byte"
+
+test "a P6 whose header ends in CR LF is refused, whatever the correction" with scenarios {
+  file = each(
+    "P6\r\n2 1\r\n255\r\nABCDE ",
+    "P6\r\n2 1\r\n255\r\nABCDEF",
+    "P6\r\n2 1\r\n65535\r\nABCDEFGHIJKL",
+    "P6 2 1 255# a note\r\nABCDEF\r\n",
+  )
+  arguments = each("- --roll 180", "- --pitch 0", "out --roll 180", "out --horizon 0,0 0.5,0.1")
+  with_tool(() => {
+    write_file("in", file)
+    expect_refusal("in {arguments}", 1, "in: {crlf_reason}")
+  })
+}
+
+test "CR LF is reported after a wrong shape, and before a sample that's too large" with scenarios {
+  (file, reason) = each(
+    ("P6 1 1 255\r\nABC", "it's 1x1, but a panorama's width has to be twice its height"),
+    ("P6 2 1 9\r\nABCDEF", crlf_reason),
+    ("P6 2 1 9\r\nABCDE", "a pixel is above its maximum value of 9"),
+    ("P6 2 1 255\r\nABCD", "it ends before its last pixel"),
+    ("P6 2 1 255\rABCDEFG", "it has more data after its last pixel"),
+  )
+  with_tool(() => {
+    write_file("in", file)
+    expect_refusal("in out --roll 180", 1, "in: {reason}")
+  })
+}
+
+test "CR LF is fine where it leaves no doubt about the first pixel" with scenarios {
+  (file, turned) = each(
+    ("P6\r\n2 1\r\n255\r\nABCDE", "P6\r\n2 1\r\n255\rCDE\nAB"),
+    ("P6\r\n2 1\r\n255\n\nBCDEF\r\n", "P6\r\n2 1\r\n255\nDEF\nBC"),
+    ("P6 2 1 255\rABC\nEF\r\n", "P6 2 1 255\r\nEFABC"),
+    ("P3\r\n2 1\r\n9\r\n1 2 3 4 5 6\r\n", "P3\r\n2 1\r\n9\r4 5 6\n1 2 3\n"),
+  )
+  with_tool(() => {
+    write_file("in", file)
+    expect run_command("in - --roll 180")
+      == CommandResult { stdout: turned, stderr: "--pitch 0 --roll 180\n" }
+  })
+}
+
 test "a correction has to be given, as numbers" with scenarios {
   options = each("", "--pitch nan", "--roll inf", "--roll 1e999", "--pitch up")
   with_tool(() => {
