@@ -41,6 +41,14 @@ pub fn level(take file: List<u8>, request: Request) -> Leveled {
 
   claim if succeeds { can_be_leveled(old file, ppm.read_header(old file), request) }
 
+  // An accepted P6 can't be read a second way: too few bytes follow a CR LF to be all its pixels.
+  claim if succeeds and ppm.read_header(old file) returns given and given.encoding is :raw {
+    if (old file)[given.size - 1] == '\r' and (old file).get(given.size) == '\n' {
+      (old file).size - (given.size + 1)
+        < given.width * given.height * ppm.raw_pixel_size(given.maxval)
+    }
+  }
+
   claim if succeeds and request is :angles(asked) { identical(result.applied, asked) }
   claim if succeeds and result.applied.pitch == 0 and result.applied.roll == 0 {
     result.file == old file
