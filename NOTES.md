@@ -1,11 +1,12 @@
 # Notes
 
 ## Open questions about the spec
-- **Should a P6 whose header ends in CR LF be read?** PPM ends a header with one byte, so the LF is
-  taken for the first sample, and the file is usually refused for having a byte too many. But if its
-  last byte is 9 to 13 or 32, that passes for trailing whitespace, and the picture is leveled with
-  its color channels shifted and no warning. Allowing nothing after a P6's last pixel would refuse
-  them all, along with good files that end in a newline.
+- **Should a P6 be refused if there's a blank between its maximum value and the end of that line?**
+  In `255`, a space and CR LF, the header's last byte is the space, so the ticket's rule doesn't apply,
+  and CR LF are the first two bytes of the pixels. Such a file is usually refused for having more
+  data. But if its last two bytes look like whitespace, it's leveled with its colors shifted, and so
+  is one with a space and LF whose last byte does. They're the very bytes of a good P6 that has
+  whitespace after its pixels, which the ticket says is still fine, so rule 8 doesn't reach them.
 - **Should two points be refused if their horizon runs through the poles?** That's so when they're in
   one column, or half the width apart. They're leveled, with no warning of their own, but either side
   may be taken for the sky, and swapping the points can change which. If the pitch comes to 90
@@ -21,6 +22,7 @@
 6. The correction that's printed is the one that was applied, so reusing it gives the same result.
 7. My original is never overwritten, and a run that fails leaves no half-written picture, as far as
    the program can see. What it can't see is listed below.
+8. A P6 with all its pixels after a header that ends in CR LF never comes out with its colors shifted.
 
 ## Other rules
 - The output keeps the input's header, comments included, and so its encoding and maximum value.
@@ -31,8 +33,9 @@
 - A ray that passes above the top row's centers blends the two nearest pixels of that row, and
   doesn't reach across the pole. The bottom is the same.
 - A file with a sample above its maximum value, or with more data after its last pixel (such as a
-  second picture), is refused, even for a zero correction. Trailing whitespace is allowed, and in a
-  P3 so are comments.
+  second picture), is refused, even for a zero correction. Trailing whitespace is allowed, except
+  after a P6 whose header ends in CR LF, and in a P3 so are comments.
+- A wrong shape is reported before a CR LF at the end of the header, and that before a bad sample.
 - A P3 needn't end in whitespace, so one that's cut off inside its very last number is accepted, with
   the wrong blue in that pixel.
 - A correction has to be given, as angles or as points but not both. An angle is any finite number.

@@ -37,6 +37,13 @@ if a write to one fails, part of the picture may be there already.
 Ctrl-C during a save leaves nothing behind. A second Ctrl-C, `kill -9` or a power cut can leave a
 hidden file beside the output, whose name ends in `.saving~`. Saving that output again removes it.
 
+## Limits
+- **A P6's header has to end in a single byte, and not in CR LF,** since that LF could be a sample.
+  If the header's last byte is CR, the next is LF, and anything follows the last pixel when that LF is
+  counted as the pixels' first byte, the picture is refused, even for a zero correction. If nothing
+  follows, it's a good picture whose first byte is 10. CR LF is fine in a P3, earlier in a header, and
+  after the pixels of any other P6.
+
 ## What's proved
 `src/ppm_format.stet` says what a good PPM file is, without using the reader or the writer. The
 proofs about results cover runs that don't stop at one of the checks in the next section, or run out
@@ -48,6 +55,8 @@ of memory.
   inside it and are neither the same nor opposite. The geometry that judges the marks is only tested.
 - A picture with a good header is refused for its shape exactly when its width isn't twice its
   height, and the refusal holds both numbers.
+- A P6 is never accepted if its header's last byte is the CR of a CR LF, and there are enough bytes
+  for all its pixels after the LF. Which message it gets is only tested.
 - With a zero correction, the result is the input, byte for byte.
 - The result is a good PPM with the input's header, and has exactly that many pixels, in a P3 as in
   a P6.
@@ -75,6 +84,7 @@ of memory.
 - That the half-pixel check passes at those heights, even for marks that nearly coincide, and that it
   fails for a mark that's just over half a pixel off.
 - That dots painted at the marks show up on the output's middle row, at 30, 31, 2047 and 4096 rows.
+- That a P6 keeps its colors or is refused, whether its lines end in LF, CR or CR LF.
 - The command line, the messages and the exit codes.
 - That the saved file holds the result, that the printed correction stays out of it unless you send
   standard error there too, and that this correction gives the same picture again.

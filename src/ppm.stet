@@ -20,6 +20,7 @@ pub data Header {
   height: Extent,
   maxval: Maxval,
   size: Size,  // in bytes, with its comments and the whitespace that ends it
+  ends_in_cr: Bool,
 }
 
 pub type Problem =
@@ -27,6 +28,7 @@ pub type Problem =
   | bad_header
   | no_pixels(width: Int, height: Int)
   | bad_maxval(Int)
+  | crlf_header
   | cut_short
   | bad_sample
   | above_maxval(Maxval)
@@ -39,6 +41,7 @@ pub Problem is Shown {
       :bad_header => "its header doesn't give a width, a height and a maximum value"
       :no_pixels(width, height) => "it's {width}x{height}, so it has no pixels"
       :bad_maxval(maxval) => "its maximum value is {maxval}, but has to be from 1 to 65535"
+      :crlf_header => "its header ends in CRLF, but a P6's header has to end in a single byte"
       :cut_short => "it ends before its last pixel"
       :bad_sample => "a pixel has a value that isn't a whole number from 0 to 65535"
       :above_maxval(maxval) => "a pixel is above its maximum value of {maxval}"
@@ -121,7 +124,7 @@ pub fn read_header(file: [u8]) -> Header {
   last = file.get(at) else fail Problem.cut_short
   if not whitespace.has(last) { fail Problem.bad_header }
 
-  Header { encoding, width, height, maxval, size: at + 1 }
+  Header { encoding, width, height, maxval, size: at + 1, ends_in_cr: last == '\r' }
 }
 
 // Reads the picture from `raster`, which is all of the file that follows the header.
@@ -139,7 +142,7 @@ pub fn read_raster(header: Header, raster: [u8]) -> Image {
   proof pixels_take_room(header, raster)
   count = header.width.checked_mul(header.height) else fail Problem.cut_short
   pixels = match header.encoding {
-    :raw => read_raw(raster, count, header.bytes_per_sample())
+    :raw => read_raw(raster, count, header.bytes_per_sample(), header.ends_in_cr)
     :plain => read_plain(raster, count)
   }
 
@@ -150,11 +153,13 @@ pub fn read_raster(header: Header, raster: [u8]) -> Image {
   Image(header.width, header.height, header.maxval, pixels)
 }
 
-fn read_raw(raster: [u8], count: Extent, sample_size: SampleSize) -> List<Pixel> {
+fn read_raw(raster: [u8], count: Extent, sample_size: SampleSize, follows_cr: Bool) -> List<Pixel> {
   claim if succeeds { result.size == count }
   spec end = 3 * count * sample_size
   claim succeeds
-    == (end <= raster.size and every at in end..raster.size { format.is_space(raster[at]) })
+    == (end <= raster.size
+      and not (follows_cr and raster.get(0) == '\n' and end < raster.size)
+      and every at in end..raster.size { format.is_space(raster[at]) })
   claim if succeeds {
     every index in 0..3 * count {
       format.raw_sample(raster, index, sample_size == 2) == Int(result[index / 3][index % 3])
@@ -162,7 +167,11 @@ fn read_raw(raster: [u8], count: Extent, sample_size: SampleSize) -> List<Pixel>
   }
 
   if count > raster.size / (3 * sample_size) { fail Problem.cut_short }
-  if raster.skip(count * 3 * sample_size, whitespace) < raster.size { fail Problem.extra_data }
+  size = count * 3 * sample_size
+
+  // With a byte to spare, nothing says whether the LF ends the header or starts the first pixel.
+  if follows_cr and raster[0] == '\n' and size < raster.size { fail Problem.crlf_header }
+  if raster.skip(size, whitespace) < raster.size { fail Problem.extra_data }
   List.filled_by(count, index => [
     raw_sample(raster, 3 * index, sample_size),
     raw_sample(raster, 3 * index + 1, sample_size),

@@ -12,8 +12,14 @@ test "a header may have comments and any whitespace" {
     "P6\n# made by hand\n#\n4 # wide\r\n2\n255\n",
     "P6#a\n4#b\n2#c\n255#d\n",
   )
-  expect read_header("{text}\n 1")
-    == Header { encoding: :raw, width: 4, height: 2, maxval: 255, size: text.size }
+  expect read_header("{text}\n 1") == Header {
+    encoding: :raw,
+    width: 4,
+    height: 2,
+    maxval: 255,
+    size: text.size,
+    ends_in_cr: false,
+  }
 }
 
 test "samples that look like whitespace or a comment are samples" {

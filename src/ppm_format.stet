@@ -59,6 +59,7 @@ pub spec fn has_header(file: [u8], header: Header) -> Bool {
     and last < file.size
     and is_space(file[last])
     and header.size == last + 1
+    and header.ends_in_cr == (file[last] == '\r')
 }
 
 // Where the first `count` numbers end.
@@ -88,7 +89,7 @@ pub spec fn sample(header: Header, raster: [u8], index: Int) -> Int? {
 }
 
 // The raster has all the samples that the header promises, none is above the maximum, and only
-// blanks follow them.
+// blanks follow them. Nothing at all does in a P6 whose first byte makes a CR LF with the header.
 pub spec fn is_whole(header: Header, raster: [u8]) -> Bool {
   count = 3 * header.width * header.height
   raw_size = if header.maxval >= 256 { 2 * count } else { count }
@@ -96,6 +97,7 @@ pub spec fn is_whole(header: Header, raster: [u8]) -> Bool {
     sample(header, raster, index) is some(value) and value <= header.maxval
   })
     and match header.encoding {
+      :raw if header.ends_in_cr and raster.get(0) == '\n' => raw_size == raster.size
       :raw => raw_size <= raster.size and every at in raw_size..raster.size { is_space(raster[at]) }
       :plain => blanks_end(raster, numbers_end(raster, count)) == raster.size
     }
