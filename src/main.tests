@@ -186,6 +186,35 @@ test "points that can't be used are refused" with scenarios {
   })
 }
 
+// A plain picture of 8x4, in which no two pixels are alike.
+fn ramp() -> Text {
+  pixels = List.filled_by(32, at => "{8 * at} {255 - 8 * at} {at}\n")
+  "P3\n8 4\n255\n{pixels.join("")}"
+}
+
+test "points whose horizon runs through the poles are refused, in either order" with scenarios {
+  (first, second) = each(("2,1", "2,2"), ("4.1,1", "0.1,1"), ("5,2", "2,-0.5"))
+  marks = each("{first} {second}", "{second} {first}")
+  with_tool(() => {
+    write_file("in", ramp())
+    expect_refusal(
+      "in out --horizon {marks}",
+      1,
+      "in: the horizon through these points runs through the poles, so either side could be the sky. Mark other points, or give the angles with --pitch and --roll",
+    )
+  })
+}
+
+test "points whose horizon just misses the poles give one picture, in either order" with scenarios {
+  with_tool(() => {
+    write_file("in", ramp())
+    printed = CommandResult { stdout: "--pitch 67.477438 --roll -89.85819\n" }
+    expect run_command("in out --horizon 2.001,2 2,1") == printed
+    expect run_command("in swapped --horizon 2,1 2.001,2") == printed
+    expect read_file("swapped") == read_file("out")
+  })
+}
+
 test "points that barely settle the horizon are used, with a warning" with scenarios {
   second = each("0.05,0.5", "1.95,0.5")
   with_tool(() => {
