@@ -105,6 +105,29 @@ test "the marks' order doesn't matter, and the sky stays on top" (columns: [u8; 
   expect found.pitch.abs() <= 90 and found.roll.abs() <= 90
 }
 
+// The correction as it's printed, or the reason for refusing the marks.
+fn outcome(view: Sphere, first: Point, second: Point) -> Text {
+  correction_through(view, first, second).as_options() catch problem { "{problem}" }
+}
+
+// Every pixel's center, edges and corners, so that each way for two marks to line up is there.
+fn half_pixels(view: Sphere) -> List<Point> {
+  columns = 4 * view.height + 1
+  List.filled_by(columns * (2 * view.height + 1), at => {
+    Point { x: F64(at % columns - 1) / 2, y: F64(at / columns - 1) / 2 }
+  })
+}
+
+test "swapping any two marks on a small picture changes nothing" {
+  view = Sphere { height: each(1..=4) }
+  marks = half_pixels(view)
+  for first in marks {
+    for second in marks {
+      expect outcome(view, first, second) == outcome(view, second, first)
+    }
+  }
+}
+
 // Returns the row of the center of one channel's light.
 fn mean_row(picture: Image, channel: Int) -> F64 {
   var light = 0, moment = 0

@@ -118,3 +118,11 @@ pub fn level(take file: List<u8>, request: Request) -> Leveled {
   proof ppm.header_is_kept(file, header, output)
   Leveled { file: output, applied, is_shaky }
 }
+
+// Swapping the marks changes neither the picture nor the correction.
+pub proof fn order_of_marks_is_ignored(file: List<u8>, first: Point, second: Point) {
+  claim if level(file, :marks(first, second)) returns given
+      and level(file, :marks(second, first)) returns swapped {
+    swapped.file == given.file and identical(swapped.applied, given.applied)
+  }
+}
