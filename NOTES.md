@@ -7,10 +7,6 @@
   data. But if its last two bytes look like whitespace, it's leveled with its colors shifted, and so
   is one with a space and LF whose last byte does. They're the very bytes of a good P6 that has
   whitespace after its pixels, which the ticket says is still fine, so rule 8 doesn't reach them.
-- **Should two points be refused if their horizon runs through the poles?** That's so when they're in
-  one column, or half the width apart. They're leveled, with no warning of their own, but either side
-  may be taken for the sky, and swapping the points can change which. If the pitch comes to 90
-  degrees, the heading is arbitrary too.
 
 ## Rules that must always hold
 1. Every source pixel that's read lies inside the picture: columns wrap around the width, and rows
@@ -23,6 +19,7 @@
 7. My original is never overwritten, and a run that fails leaves no half-written picture, as far as
    the program can see. What it can't see is listed below.
 8. A P6 with all its pixels after a header that ends in CR LF never comes out with its colors shifted.
+9. Swapping my two points never changes the picture or the printed correction.
 
 ## Other rules
 - The output keeps the input's header, comments included, and so its encoding and maximum value.
@@ -43,6 +40,8 @@
   0.5, and y likewise. A point outside that is refused.
 - The middle row of an even height is the line between the two, half a pixel from the center of each.
 - Points that are identical or exactly opposite are refused, since many horizons pass through them.
+- Points that are outside, identical or opposite are reported as that, even if their horizon also
+  runs through the poles. Exactly a millionth of a pixel from such a horizon counts as on it.
 - Other points within about 6 degrees of each other, or of being opposite, are used with a warning.
 - Two points never turn the picture over: the side of their horizon that has the top of the picture
   is taken for the sky. A shot that's upside down needs `--roll`.

@@ -43,6 +43,10 @@ hidden file beside the output, whose name ends in `.saving~`. Saving that output
   counted as the pixels' first byte, the picture is refused, even for a zero correction. If nothing
   follows, it's a good picture whose first byte is 10. CR LF is fine in a P3, earlier in a header, and
   after the pixels of any other P6.
+- **The horizon that you mark can't run through the poles,** since nothing would say which side is the
+  sky. Two points are refused if they're in one column (the left and right edges are one), or half
+  the width apart, or either is on the very top or bottom edge, each to within a millionth of a pixel.
+  Mark other points, or give the angles.
 
 ## What's proved
 `src/ppm_format.stet` says what a good PPM file is, without using the reader or the writer. The
@@ -52,7 +56,10 @@ of memory.
 - Every source pixel that's read is inside the picture. Columns wrap, and rows are clamped. Which
   four pixels are blended, and how, is only tested.
 - A picture is accepted exactly when it's a good PPM that's twice as wide as high, and any marks are
-  inside it and are neither the same nor opposite. The geometry that judges the marks is only tested.
+  inside it, are neither the same nor opposite, and have a horizon that misses the poles. The geometry
+  that judges the marks is only tested.
+- Swapping two marks changes neither whether they're accepted, nor the result, nor the reported
+  correction.
 - A picture with a good header is refused for its shape exactly when its width isn't twice its
   height, and the refusal holds both numbers.
 - A P6 is never accepted if its header's last byte is the CR of a CR LF, and there are enough bytes
@@ -83,6 +90,7 @@ of memory.
   on small pictures.
 - That the half-pixel check passes at those heights, even for marks that nearly coincide, and that it
   fails for a mark that's just over half a pixel off.
+- Which marks are refused for a horizon through the poles, on both sides of a millionth of a pixel.
 - That dots painted at the marks show up on the output's middle row, at 30, 31, 2047 and 4096 rows.
 - That a P6 keeps its colors or is refused, whether its lines end in LF, CR or CR LF.
 - The command line, the messages and the exit codes.

@@ -3,7 +3,7 @@ import ./correction { Correction, Degrees }
 import ./image { Point }
 import ./sphere { Ray, Sphere }
 
-pub type Problem = outside(Point, Sphere) | same_place | opposite
+pub type Problem = outside(Point, Sphere) | same_place | opposite | through_poles
 
 pub Problem is Shown {
   fn text(self) -> LogLine {
@@ -11,6 +11,7 @@ pub Problem is Shown {
       :outside(mark, view) => "the point {mark.x},{mark.y} is outside the picture, which is {i128(view.height) * 2}x{view.height}"
       :same_place => "both points are in the same place, so many horizons pass through them"
       :opposite => "the points are exactly opposite, so many horizons pass through them. Mark two that are about a quarter of the width apart"
+      :through_poles => "the horizon through these points runs through the poles, so either side could be the sky. Mark other points, or give the angles with --pitch and --roll"
     }
   }
 }
@@ -18,15 +19,36 @@ pub Problem is Shown {
 // Below this, the sine of the angle between two rays is mostly rounding error.
 const min_sine = 1e-9
 
-// Returns the direction that's straight up from the horizon through both rays.
-fn zenith(first: Ray, second: Ray) -> Ray {
-  normal = first.cross(second)
+// Whether the marks are in one column or half the width apart, or either is on the top or bottom
+// edge, to within a millionth of a pixel.
+fn runs_through_poles(view: Sphere, left: Point, right: Point) -> Bool {
+  height = F64(view.height)
+  width = 2 * height
+
+  // The second term allows for rounding, so that a millionth counts wherever it is in the picture.
+  tolerance = 1e-6 + 2 * width * F64.epsilon()
+  gap = right.x - left.x
+  gap.is_near(0, tolerance)
+    or gap.is_near(width / 2, tolerance)
+    or gap.is_near(width, tolerance)
+    or [left.y, right.y].any(y => y.is_near(-0.5, tolerance) or y.is_near(height - 0.5, tolerance))
+}
+
+// Working from left to right keeps the order that the marks were given in out of the rounding.
+fn left_to_right(first: Point, second: Point) -> (Point, Point) {
+  if second.x < first.x { (second, first) } else { (first, second) }
+}
+
+// Returns the direction that's straight up from the horizon through both marks.
+fn zenith(view: Sphere, left: Point, right: Point) -> Ray {
+  (left_ray, right_ray) = (view.ray_through(left), view.ray_through(right))
+  normal = left_ray.cross(right_ray)
   if normal.length() < min_sine {
-    fail if first.dot(second) > 0 { Problem.same_place } else { Problem.opposite }
+    fail if left_ray.dot(right_ray) > 0 { Problem.same_place } else { Problem.opposite }
   }
 
-  // Either side could be the sky. Taking the upper one means that the marks' order doesn't matter,
-  // unless their horizon runs through the poles, when neither side is the upper one.
+  // The upper side is taken for the sky, and a horizon through the poles has no upper side.
+  if runs_through_poles(view, left, right) { fail Problem.through_poles }
   if normal.y < 0 { normal * -1.0 } else { normal }
 }
 
@@ -42,27 +64,38 @@ fn rounded_degrees(radians: F64) -> Degrees {
   Degrees.of(radians.to_degrees().round_to(6) + 0.0) else panic("the angle of a ray is finite")
 }
 
-// Both marks are in the picture, and they're neither the same nor opposite, to within a billionth
-// of a radian.
+// The correction that makes this direction point straight up.
+fn upright(up: Ray) -> Correction {
+  Correction {
+    pitch: rounded_degrees((-up.z).atan2(up.xy().length())),
+    roll: rounded_degrees((-up.x).atan2(up.y)),
+  }
+}
+
+// Both marks are in the picture, they're neither the same nor opposite, to within a billionth of a
+// radian, and their horizon misses the poles.
 pub spec fn are_usable(view: Sphere, first: Point, second: Point) -> Bool {
+  (left, right) = left_to_right(first, second)
   view.contains(first)
     and view.contains(second)
-    and not (view.ray_through(first).cross(view.ray_through(second)).length() < 1e-9)
+    and not (view.ray_through(left).cross(view.ray_through(right)).length() < 1e-9)
+    and not runs_through_poles(view, left, right)
 }
 
 pub fn correction_through(view: Sphere, first: Point, second: Point) -> Correction {
   claim succeeds == are_usable(view, first, second)
   claim if succeeds { levels(result, view, first) and levels(result, view, second) }
+  claim if succeeds {
+    (left, right) = left_to_right(first, second)
+    identical(result, upright(zenith(view, left, right)))
+  }
 
   for mark in [first, second] {
     if not view.contains(mark) { fail Problem.outside(mark, view) }
   }
 
-  up = zenith(view.ray_through(first), view.ray_through(second))
-  found = Correction {
-    pitch: rounded_degrees((-up.z).atan2(up.xy().length())),
-    roll: rounded_degrees((-up.x).atan2(up.y)),
-  }
+  (left, right) = left_to_right(first, second)
+  found = upright(zenith(view, left, right))
 
   // Proofs can't see through the trigonometry, so the promise is checked on every call.
   if not (levels(found, view, first) and levels(found, view, second)) {
@@ -78,4 +111,19 @@ pub fn levels(found: Correction, view: Sphere, mark: Point) -> Bool {
   landing = found.destination(view, mark)
   shown = found.origin(view, Point { x: landing.x, y: view.center().y })
   landing.y.is_near(view.center().y, 0.5) and view.distance(shown, mark) <= 0.5
+}
+
+// Swapping the marks changes neither whether they're accepted, nor the correction.
+pub proof fn order_is_ignored(view: Sphere, first: Point, second: Point) {
+  claim are_usable(view, first, second) == are_usable(view, second, first)
+  claim if correction_through(view, first, second) returns given
+      and correction_through(view, second, first) returns swapped {
+    identical(swapped, given)
+  }
+
+  // left_to_right can only tie for marks in one column, and those are refused either way round.
+  if view.contains(first) and view.contains(second) and first.x == second.x {
+    prove second.x - first.x == 0 and first.x - second.x == 0
+    prove runs_through_poles(view, first, second) and runs_through_poles(view, second, first)
+  }
 }

@@ -29,6 +29,48 @@ test "points that don't settle the horizon are refused" {
   expect through(180, 10, 80, 190, 99) fails Problem.opposite
 }
 
+test "points whose horizon runs through the poles are refused" {
+  (x1, y1, x2, y2) = each(
+    (200.0, 100.0, 200.0, 300.0),
+    (-0.5, 100.0, 1023.5, 300.0),
+    (200.0, 100.0, 712.0, 100.0),
+    (200.0, 100.0, 300.0, -0.5),
+    (200.0, 100.0, 300.0, 511.5),
+  )
+  expect through(512, x1, y1, x2, y2) fails Problem.through_poles
+  expect through(512, x2, y2, x1, y1) fails Problem.through_poles
+}
+
+// Each coordinate is in billionths of a pixel, and is rounded as it would be if it were typed.
+fn typed(x: Int, y: Int) -> Point { Point { x: F64(x) / 1e9, y: F64(y) / 1e9 } }
+
+test "a millionth of a pixel from a horizon through the poles is refused, and more is leveled" (
+  extra_rows: u16,
+  across: u32,
+) {
+  pixel = 1_000_000_000
+  height = Int(extra_rows) + 2
+  (near, bottom, right) = (-pixel / 2, height * pixel - pixel / 2, 2 * height * pixel - pixel / 2)
+  x = Int(across) * 1001 % ((height - 1) * pixel)
+  miss = each(0, 1, 999, 1000, 1001, 2000)
+  side = each(-miss, miss)
+  (first, second) = each(
+    (typed(x, 0), typed(x + side, bottom - pixel)),
+    (typed(x, 0), typed(x + height * pixel + side, 0)),
+    (typed(near + miss / 2, 0), typed(right - (miss - miss / 2), bottom - pixel)),
+    (typed(x, pixel), typed(x + height * pixel / 2, near + miss)),
+    (typed(x, pixel), typed(x + height * pixel / 2, bottom - miss)),
+  )
+
+  view = Sphere { height }
+  expect outcome(view, first, second) == outcome(view, second, first)
+  if miss <= 1000 {
+    expect correction_through(view, first, second) fails Problem.through_poles
+  } else {
+    expect_leveled(height, first, second)
+  }
+}
+
 test "the check at run time allows half a pixel, and no more" {
   height = each(2, 9, 180, 8192)
   view = Sphere { height }
@@ -50,7 +92,7 @@ fn expect_leveled(height: Int, first: Point, second: Point) {
   }
 }
 
-test "any two pixels end up on the middle row, unless they're the same or opposite" (
+test "any two pixels end up on the middle row, unless they don't settle the horizon" (
   extra_rows: u16,
   columns: [u32; 2],
   rows: [u16; 2],
@@ -63,14 +105,27 @@ test "any two pixels end up on the middle row, unless they're the same or opposi
     expect correction_through(Sphere { height }, first, second) fails Problem.same_place
   } else if (x1 - x2).abs() == height and y1 + y2 == height - 1 {
     expect correction_through(Sphere { height }, first, second) fails Problem.opposite
+  } else if (x1 - x2) % height == 0 {
+    expect correction_through(Sphere { height }, first, second) fails Problem.through_poles
   } else {
     expect_leveled(height, first, second)
   }
 }
 
-test "marks at a pole, on the seam, in one column or almost opposite are leveled too" {
-  (x, y) =
-    each((10.0, -0.5), (359.5, 179.5), (-0.5, 3.0), (89.5, 20.0), (269.5, 99.001), (89.501, 80.0))
+test "a mark at a pole, in the other's column or half the width from it is refused" {
+  (x, y) = each((10.0, -0.5), (359.5, 179.5), (89.5, 20.0), (269.5, 99.001))
+  expect through(180, 89.5, 80, x, y) fails Problem.through_poles
+}
+
+test "marks near a pole, on the seam, almost in one column or almost opposite are leveled" {
+  (x, y) = each(
+    (10.0, -0.499),
+    (359.5, 179.499),
+    (-0.5, 3.0),
+    (89.501, 20.0),
+    (269.501, 99.001),
+    (89.501, 80.0),
+  )
   expect_leveled(180, Point { x: 89.5, y: 80 }, Point { x, y })
 }
 
@@ -92,10 +147,22 @@ test "marks that are a hair from the same or opposite are refused or leveled, at
 
   // A billionth of a radian is under a ten-thousandth of a row at these heights.
   apart = view.distance(first, second)
+
+  // How far the marks are from a horizon through the poles. Rounding adds under 1e-10 to that.
+  columns = (first.x - second.x).floor_mod(height)
+  miss = min(
+    min(columns, height - columns),
+    min(min(first.y, second.y) + 0.5, height - 0.5 - max(first.y, second.y)),
+  )
+
   expect_leveled(view.height, first, second) catch problem {
     expect (problem is :same_place and apart < 1e-4)
       or (problem is :opposite and apart > height - 1e-4)
+      or (problem is :through_poles and miss < 1e-6 + 1e-10)
+    return
   }
+
+  expect miss > 1e-6
 }
 
 test "the marks' order doesn't matter, and the sky stays on top" (columns: [u8; 2], rows: [u8; 2]) {

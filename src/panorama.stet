@@ -125,4 +125,8 @@ pub proof fn order_of_marks_is_ignored(file: List<u8>, first: Point, second: Poi
       and level(file, :marks(second, first)) returns swapped {
     swapped.file == given.file and identical(swapped.applied, given.applied)
   }
+
+  if ppm.read_header(file) returns header {
+    horizon.order_is_ignored(Sphere { height: header.height }, first, second)
+  }
 }
