@@ -42,11 +42,16 @@ hidden file beside the output, whose name ends in `.saving~`. Saving that output
   If the header's last byte is CR, the next is LF, and anything follows the last pixel when that LF is
   counted as the pixels' first byte, the picture is refused, even for a zero correction. If nothing
   follows, it's a good picture whose first byte is 10. CR LF is fine in a P3, earlier in a header, and
-  after the pixels of any other P6.
+  after the pixels of any other P6. A blank right after the maximum value ends the header, so a line
+  break after that is read as samples (see NOTES.md).
 - **The horizon that you mark can't run through the poles,** since nothing would say which side is the
   sky. Two points are refused if they're in one column (the left and right edges are one), or half
   the width apart, or either is on the very top or bottom edge, each to within a millionth of a pixel.
   Mark other points, or give the angles.
+- Four pixels are blended everywhere, so a one-pixel detail near a pole can vanish in a steep tilt.
+- A P3 needn't end in whitespace, so one that's cut off inside its last number is accepted.
+- Your original is protected as far as the program can see it. A pipe from it, the shell's `>` and a
+  usage error sent there by `2>>` are beyond that.
 
 ## What's proved
 `src/ppm_format.stet` says what a good PPM file is, without using the reader or the writer. The
