@@ -1,12 +1,7 @@
 # Notes
 
 ## Open questions about the spec
-- **Should a P6 be refused if there's a blank between its maximum value and the end of that line?**
-  In `255`, a space and CR LF, the header's last byte is the space, so the ticket's rule doesn't apply,
-  and CR LF are the first two bytes of the pixels. Such a file is usually refused for having more
-  data. But if its last two bytes look like whitespace, it's leveled with its colors shifted, and so
-  is one with a space and LF whose last byte does. They're the very bytes of a good P6 that has
-  whitespace after its pixels, which the ticket says is still fine, so rule 8 doesn't reach them.
+None.
 
 ## Rules that must always hold
 1. Every source pixel that's read lies inside the picture: columns wrap around the width, and rows
@@ -14,12 +9,16 @@
 2. A zero correction gives me my file back, byte for byte.
 3. The output is the same size as the input.
 4. A picture whose width isn't twice its height is refused, and I'm told its size.
-5. Both points that I marked end up on the middle row, within half a pixel.
+5. If I mark exactly two points and no edge, both end up on the middle row, within half a pixel.
 6. The correction that's printed is the one that was applied, so reusing it gives the same result.
 7. My original is never overwritten, and a run that fails leaves no half-written picture, as far as
    the program can see. What it can't see is listed below.
 8. A P6 with all its pixels after a header that ends in CR LF never comes out with its colors shifted.
-9. Swapping my two points never changes the picture or the printed correction.
+9. The order of my marks, or of an edge's ends, never changes the picture, the correction, or whether
+   they're accepted.
+10. Every reported miss is true of the correction that was fitted, and no picture is saved with one
+    above my `--max-miss`.
+11. No other correction fits my marks better, beyond rounding.
 
 ## Other rules
 - The output keeps the input's header, comments included, and so its encoding and maximum value.
@@ -33,19 +32,42 @@
   second picture), is refused, even for a zero correction. Trailing whitespace is allowed, except
   after a P6 whose header ends in CR LF, and in a P3 so are comments.
 - A wrong shape is reported before a CR LF at the end of the header, and that before a bad sample.
+- A blank right after a P6's maximum value ends the header, so a line break after it is read as
+  samples, and rule 8 doesn't reach it. Such a file has the bytes of a good P6 with trailing whitespace.
 - A P3 needn't end in whitespace, so one that's cut off inside its very last number is accepted, with
   the wrong blue in that pixel.
-- A correction has to be given, as angles or as points but not both. An angle is any finite number.
-- A point may have fractions. Whole numbers are pixel centers, so x runs from -0.5 to the width less
-  0.5, and y likewise. A point outside that is refused.
+- A correction has to be given, as angles or as marks but not both. An angle is any finite number.
+- A mark is a `--point` or an `--upright` edge, and `--horizon` is two points. They may be mixed and
+  repeated, and a mark that's given twice counts twice.
+- A point or an edge's end may have fractions. Whole numbers are pixel centers, so x runs from -0.5 to
+  the width less 0.5, and y likewise. One outside that is refused.
 - The middle row of an even height is the line between the two, half a pixel from the center of each.
-- Points that are identical or exactly opposite are refused, since many horizons pass through them.
-- Points that are outside, identical or opposite are reported as that, even if their horizon also
+- Two points alone are refused if they're identical or exactly opposite, to within a billionth of a
+  radian, since many horizons pass through them.
+- If they're outside, identical or opposite, they're reported as that, even if their horizon also
   runs through the poles. Exactly a millionth of a pixel from such a horizon counts as on it.
-- Other points within about 6 degrees of each other, or of being opposite, are used with a warning.
-- Two points never turn the picture over: the side of their horizon that has the top of the picture
-  is taken for the sky. A shot that's upside down needs `--roll`.
-- A correction from points is rounded to a millionth of a degree before it's applied and printed.
+- If they're within about 6 degrees of each other, or of being opposite, they're used with a warning.
+- Two points alone get no report, and pass any `--max-miss`. Any other marks are fitted.
+- A point's error is the sine of its latitude in the output. An edge's is the sine of the longitude
+  between its ends, times the cosines of their latitudes. The fit has the least sum of squared errors.
+- A fit's firmness is the least that this sum grows when the up direction is tipped by 90 degrees.
+  Below 0.005, the picture is leveled with a warning.
+- After any complaint about the picture, fitted marks are refused for the first of these, with no
+  report: a point or an end that's outside, an edge whose ends are identical or opposite as two points
+  would be, a firmness under a billionth, and a horizon within a thousandth of a degree of the poles.
+  Exactly a thousandth counts as within. Of several marks with one fault, the first given is named.
+- A mark's miss is the angle whose sine is its error under the printed correction, in rows, with two
+  decimals and no sign. The report has the largest first, and ties go by the lines' bytes.
+- The report spells a coordinate as the messages do, so `3.50` is `3.5`, `-0` is `0`, and one under a
+  millionth has an exponent.
+- The report is printed once the picture is saved, before any warning or correction, so a run whose
+  save fails has none.
+- `--max-miss` is compared with the misses as they're printed. If one is above it, I get the report
+  and a message, with exit code 1, but no picture, warning or correction. It's a usage error without
+  marks, or if it's negative or not finite.
+- Marks never turn the picture over: the side of their horizon that has the top of the picture is
+  taken for the sky. A shot that's upside down needs `--roll`.
+- A correction from marks is rounded to a millionth of a degree before it's applied and printed.
 - The center of the picture never moves sideways, so the panorama keeps its heading.
 - An output file that exists is replaced, unless it's the input.
 - A run is refused, with exit code 2, if the output, standard output or standard error is the input
@@ -55,10 +77,11 @@
   `2>> a.ppm` adds a usage error to it, since that's reported before the input is known. And a run
   that's killed outright can't remove its hidden, half-written file.
 - The correction goes to standard error whenever the output is standard output, by any name.
-- A run isn't refused for sending standard error into the picture. With `> b.ppm 2>&1`, the
-  correction follows the last pixel, and with `> b.ppm 2> b.ppm`, it overwrites the header.
+- A run isn't refused for sending standard error into the picture. With `> b.ppm 2>&1`, any
+  report and the correction follow the last pixel, and with `> b.ppm 2> b.ppm`, they overwrite the
+  header.
 - If the correction can't be printed, on either stream, the exit code is 3, though the picture has
-  been saved. A warning that can't be printed doesn't fail the run.
+  been saved. A report or a warning that can't be printed doesn't fail the run.
 - A signal during the save of a file takes effect once the save has been undone or finished, or after
   a minute at most. If it was finished, the correction is still printed.
 - If the system won't say which file a standard stream is, the run stops with exit code 3.

@@ -42,8 +42,10 @@ hidden file beside the output, whose name ends in `.saving~`. Saving that output
   If the header's last byte is CR, the next is LF, and anything follows the last pixel when that LF is
   counted as the pixels' first byte, the picture is refused, even for a zero correction. If nothing
   follows, it's a good picture whose first byte is 10. CR LF is fine in a P3, earlier in a header, and
-  after the pixels of any other P6. A blank right after the maximum value ends the header, so a line
-  break after that is read as samples (see NOTES.md).
+  after the pixels of any other P6.
+- **A blank right after a P6's maximum value ends the header,** so a line break after that is read as
+  samples. Such a file is usually refused for having more data. But if its last bytes look like
+  whitespace, nothing tells it from a good P6, and it's leveled with its colors shifted.
 - **The horizon that you mark can't run through the poles,** since nothing would say which side is the
   sky. Two points are refused if they're in one column (the left and right edges are one), or half
   the width apart, or either is on the very top or bottom edge, each to within a millionth of a pixel.
