@@ -17,7 +17,7 @@ pub Problem is Shown {
 }
 
 // Below this, the sine of the angle between two rays is mostly rounding error.
-const min_sine = 1e-9
+pub const min_sine = 1e-9
 
 // Whether the marks are in one column or half the width apart, or either is on the top or bottom
 // edge, to within a millionth of a pixel.
@@ -65,7 +65,7 @@ fn rounded_degrees(radians: F64) -> Degrees {
 }
 
 // The correction that makes this direction point straight up.
-fn upright(up: Ray) -> Correction {
+pub fn upright(up: Ray) -> Correction {
   Correction {
     pitch: rounded_degrees((-up.z).atan2(up.xy().length())),
     roll: rounded_degrees((-up.x).atan2(up.y)),

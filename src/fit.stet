@@ -1,0 +1,55 @@
+// Works out the correction that best fits any number of points and upright edges.
+import ./correction { Correction }
+import ./horizon
+import ./image { Point }
+import ./least_squares
+import ./mark { Mark }
+import ./sphere { Sphere }
+
+pub type Problem = bad_ends(Point, Point) | unsettled | through_poles
+
+pub Problem is Shown {
+  fn text(self) -> LogLine {
+    match self {
+      :bad_ends(first, second) => "the ends of the edge {first.x},{first.y} {second.x},{second.y} are in the same place or exactly opposite, so it has no direction"
+      :unsettled => "the marks don't settle the horizon, since many fit them equally well. Add points or edges in other directions"
+      :through_poles => "the horizon that fits the marks runs through the poles, so either side could be the sky. Check the marks, or give the angles with --pitch and --roll"
+    }
+  }
+}
+
+pub data Fit {
+  correction: Correction,
+  firmness: F64,  // the least that the sum of squared errors grows if up is tipped by 90 degrees
+}
+
+pub fn Fit.is_shaky(self) -> Bool { @firmness < 0.005 }
+
+const min_firmness = 1e-9
+
+// The sine of a thousandth of a degree. The second term allows for rounding, so that exactly a
+// thousandth counts as within it.
+const pole_margin = 0.001.to_radians().sin() + 1e-14
+
+pub fn best(view: Sphere, marks: [Mark]) -> Fit {
+  for given in marks {
+    if given.points().first_where(point => not view.contains(point)) is some(point) {
+      fail horizon.Problem.outside(point, view)
+    }
+  }
+
+  for given in marks {
+    if given is :upright(first, second) and given.normal(view).length() < horizon.min_sine {
+      fail Problem.bad_ends(first, second)
+    }
+  }
+
+  solution = least_squares.solve(marks.map(given => given.normal(view)))
+  if solution.firmness < min_firmness { fail Problem.unsettled }
+
+  // The upper side is taken for the sky, and a horizon through the poles has no upper side.
+  axis = solution.direction
+  if axis.y.abs() <= pole_margin { fail Problem.through_poles }
+  up = if axis.y < 0 { axis * -1.0 } else { axis }
+  Fit { correction: horizon.upright(up), firmness: solution.firmness }
+}
