@@ -31,7 +31,25 @@ const min_firmness = 1e-9
 // thousandth counts as within it.
 const pole_margin = 0.001.to_radians().sin() + 1e-14
 
+fn solve(view: Sphere, marks: [Mark]) -> least_squares.Solution {
+  least_squares.solve(marks.map(given => given.normal(view)))
+}
+
+// Every mark is in the picture, no edge's ends are the same or opposite, to within a billionth of a
+// radian, and the fit has a firmness of a billionth and a horizon that misses the poles.
+pub spec fn are_usable(view: Sphere, marks: [Mark]) -> Bool {
+  marks.all(given => match given {
+    :point(at) => view.contains(at)
+    :upright(first, second) =>
+      view.contains(first) and view.contains(second) and not (given.normal(view).length() < 1e-9)
+  })
+    and not (solve(view, marks).firmness < 1e-9)
+    and not (solve(view, marks).direction.y.abs() <= pole_margin)
+}
+
 pub fn best(view: Sphere, marks: [Mark]) -> Fit {
+  claim succeeds == are_usable(view, marks)
+
   for given in marks {
     if given.points().first_where(point => not view.contains(point)) is some(point) {
       fail horizon.Problem.outside(point, view)
@@ -44,7 +62,7 @@ pub fn best(view: Sphere, marks: [Mark]) -> Fit {
     }
   }
 
-  solution = least_squares.solve(marks.map(given => given.normal(view)))
+  solution = solve(view, marks)
   if solution.firmness < min_firmness { fail Problem.unsettled }
 
   // The upper side is taken for the sky, and a horizon through the poles has no upper side.

@@ -8,36 +8,50 @@ import sockets { Signals }
 import unix { Stderr }
 import ./correction { Correction, Degrees }
 import ./image { Point }
+import ./mark { Mark }
 import ./original
 import ./panorama { Request }
 
 // Levels the horizon of an equirectangular panorama, and prints the correction that it applied.
 data Options {
-  input: cli.FileOrDash,     // the tilted panorama as PPM, or - for standard input
-  output: cli.FileOrDash,    // where to save the leveled one, or - for standard output
-  pitch: Degrees?,           // raise the center of the picture by this much
-  roll: Degrees?,            // turn the picture clockwise about its center by this much
-  horizon: (Point, Point)?,  // or level two points on the true horizon, each a column and a row
+  input: cli.FileOrDash,   // the tilted panorama as PPM, or - for standard input
+  output: cli.FileOrDash,  // where to save the leveled one, or - for standard output
+  pitch: Degrees?,         // raise the center of the picture by this much
+  roll: Degrees?,          // turn the picture clockwise about its center by this much
+  marked: List<MarkOption>,
 }
-  where (horizon is not none) != (pitch is not none or roll is not none),
-    "give either --pitch and --roll, or --horizon"
+  where (marked.size > 0) != (pitch is not none or roll is not none),
+    "give either --pitch and --roll, or marks with --point, --horizon and --upright"
 
 Options is cli.Cli {
-  input as "INPUT",
-  output as "OUTPUT",
-  pitch as "--pitch DEGREES",
-  roll as "--roll DEGREES",
-  horizon as "--horizon X,Y X,Y"
+  input as "INPUT", output as "OUTPUT", pitch as "--pitch DEGREES", roll as "--roll DEGREES"
+}
+
+type MarkOption =
+  | point(Point)           // or mark a point on the true horizon, as a column and a row
+  | horizon(Point, Point)  // mark two such points
+  | upright(Point, Point)  // mark the ends of an edge that's really vertical
+
+MarkOption is cli.Cli {
+  point as "--point X,Y", horizon as "--horizon X,Y X,Y", upright as "--upright X,Y X,Y"
+}
+
+fn Options.marks(self) -> List<Mark> {
+  @marked.flat_map(option => match option {
+    :point(at) => [Mark.point(at)]
+    :horizon(first, second) => [Mark.point(first), Mark.point(second)]
+    :upright(first, second) => [Mark.upright(first, second)]
+  })
 }
 
 fn Options.request(self) -> Request {
   claim match result {
-    :marks(first, second) => identical(@horizon, some((first, second)))
+    :marks(marks) => @marked.size > 0 and identical(marks, @marks())
     :angles(asked) =>
-      @horizon is none and asked.pitch == (@pitch else 0) and asked.roll == (@roll else 0)
+      @marked.size == 0 and asked.pitch == (@pitch else 0) and asked.roll == (@roll else 0)
   }
 
-  if @horizon is some((first, second)) { return :marks(first, second) }
+  if @marked.size > 0 { return :marks(@marks()) }
   :angles(Correction { pitch: @pitch else 0, roll: @roll else 0 })
 }
 
@@ -155,12 +169,7 @@ fn run(options: Options) -> u8 {
   picture_is_printed = is_standard_output(options.output)
   save(output, leveled.file)
 
-  if leveled.is_shaky {
-    Log.line(
-      "level: warning: the points are very close or almost opposite, so the horizon may be far off"
-    )
-  }
-
+  if leveled.warning is some(warning) { Log.line("level: warning: {warning.message}") }
   print_correction(leveled.applied, picture_is_printed)
   0
 }

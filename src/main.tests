@@ -233,6 +233,106 @@ test "points that are already level copy the file exactly" with scenarios {
   })
 }
 
+test "two points alone are the same as --horizon, whatever comes of them" with scenarios {
+  second = each("5,2", "2.1,1", "2,2", "2,1", "6,2", "8,1")
+  with_tool(() => {
+    write_file("in", ramp())
+    expect run_command("in - --point 2,1 --point {second}")
+      == run_command("in - --horizon 2,1 {second}")
+  })
+}
+
+test "--point takes one point and --upright two, and neither goes with angles" with scenarios {
+  options = each(
+    "--point 1",
+    "--point 1,0 2,0",
+    "--point inf,0",
+    "--upright 1,0",
+    "--upright 1,0 1,nan",
+    "--point 1,0 --pitch 0",
+    "--roll 0 --upright 1,0 1,1",
+  )
+  with_tool(() => {
+    expect run_command("in out {options}").exit_code == 2
+    expect read_file("out") is none
+  })
+}
+
+// A picture of 36x18, so that a pixel is 10 degrees.
+fn letters() -> Text {
+  alphabet = "ABCDEFGHIJKLMNOPQRSTUVWXYZ".repeat(2)
+  pixels = List.filled_by(36 * 18, at => {
+    "{alphabet[at % 36..][..2]}{alphabet[at / 36..][..1].lower_ascii()}"
+  })
+
+  "P6\n36 18\n255\n{pixels.join("")}"
+}
+
+fn with_letters(scene: fn()) {
+  with_tool(() => {
+    write_file("in", letters())
+    scene()
+  })
+}
+
+const three_edges =
+  "--upright 34.3,2.9 0,11.8 --upright 8.2,11.2 9.9,4.4 --upright 21.6,4.4 22.1,12.4"
+
+const five_points = "--horizon 2.9,7.1 10,8 --horizon 16.8,9.6 24,9.7 --point 31,11"
+const short_edge = "--point 20,10 --upright 21,8 21.05,8.3"
+
+const shaky_warning =
+  "level: warning: the horizon may be far off, so add longer edges or spread your marks out\n"
+
+test "edges that are already upright copy the file exactly" with scenarios {
+  with_letters(() => {
+    expect run_command("in - --upright 4,3 4,13 --upright 13,12 13,5")
+      == CommandResult { stdout: letters(), stderr: "--pitch 0 --roll 0\n" }
+  })
+}
+
+test "edges and points are fitted, with a warning if the fit is shaky" with scenarios {
+  (marks, printed, stderr) = each(
+    (three_edges, "--pitch 11.778218 --roll -7.663942", ""),
+    (five_points, "--pitch 4.306614 --roll -15.659928", ""),
+    (short_edge, "--pitch 16.309324 --roll -0.374242", shaky_warning),
+  )
+  with_letters(() => {
+    expect run_command("in out {marks}") == CommandResult { stdout: "{printed}\n", stderr }
+    expect run_command("in again {printed}").exit_code == 0
+    expect read_file("again") == read_file("out") and read_file("out") != letters()
+  })
+}
+
+const unsettled = "the marks don't settle the horizon, since many fit them equally well. Add points or edges in other directions"
+
+test "marks that can't be fitted are refused" with scenarios {
+  (marks, reason) = each(
+    (
+      "--upright 4,4 4,4 --upright 1,1 -0.6,2 --point 36,1",
+      "the point -0.6,2 is outside the picture, which is 36x18",
+    ),
+    (
+      "--point 7,8 --point 16,9 --upright -0.5,4 35.5,4",
+      "the ends of the edge -0.5,4 35.5,4 are in the same place or exactly opposite, so it has no direction",
+    ),
+    ("--upright 4,3 4,13 --upright 22,5 22,12", unsettled),
+    ("--point -0.5,3", unsettled),
+    (
+      "--point 7,3 --point 7,11 --point 25,6",
+      "the horizon that fits the marks runs through the poles, so either side could be the sky. Check the marks, or give the angles with --pitch and --roll",
+    ),
+  )
+  with_letters(() => expect_refusal("in out {marks}", 1, "in: {reason}"))
+}
+
+test "a damaged picture is reported before its marks" with scenarios {
+  with_tool(() => {
+    write_file("in", "P6 4 2 255\nabc")
+    expect_refusal("in out --upright 9,9 9,9", 1, "in: it ends before its last pixel")
+  })
+}
+
 test "the printed correction gives the same picture again" with scenarios {
   options = each(
     "--horizon 0,0 1,0",

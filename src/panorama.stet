@@ -1,19 +1,23 @@
 // Levels a whole PPM file. This uses no ports: it takes bytes and returns bytes.
 import ./correction { Correction }
+import ./fit
 import ./horizon
 import ./image { Point }
+import ./mark { Mark }
 import ./ppm
 import ./ppm_format as format
 import ./sphere { Sphere }
 
 // The two ways to ask for a correction.
-pub type Request = angles(Correction) | marks(Point, Point)
+pub type Request = angles(Correction) | marks(List<Mark>)
 
-pub data Leveled {
-  file: List<u8>,
-  applied: Correction,
-  is_shaky: Bool,  // the correction came from marks that barely settle the horizon
+// Why a correction from marks may be far off.
+pub table Warning | message: LogLine {
+  close_points    | "the points are very close or almost opposite, so the horizon may be far off"
+  shaky_fit       | "the horizon may be far off, so add longer edges or spread your marks out"
 }
+
+pub data Leveled { file: List<u8>, applied: Correction, warning: Warning? }
 
 pub data WrongShape { width: Int, height: Int }
 
@@ -28,9 +32,23 @@ pub spec fn can_be_leveled(file: [u8], given: ppm.Header, request: Request) -> B
   format.has_header(file, given)
     and given.width == 2 * given.height
     and format.is_whole(given, file[given.size..])
-    and if request is :marks(first, second) {
-      horizon.are_usable(Sphere { height: given.height }, first, second)
-    }
+    and if request is :marks(marks) { are_usable(Sphere { height: given.height }, marks) }
+}
+
+spec fn are_usable(view: Sphere, marks: [Mark]) -> Bool {
+  if marks is [:point(first), :point(second)] { return horizon.are_usable(view, first, second) }
+  fit.are_usable(view, marks)
+}
+
+// Two points alone have a horizon that goes through both. Any other marks are fitted.
+fn correction_for(view: Sphere, marks: [Mark]) -> (Correction, Warning?) {
+  if marks is [:point(first), :point(second)] {
+    through = horizon.correction_through(view, first, second)
+    return (through, if horizon.is_shaky(view, first, second) { :close_points } else { none })
+  }
+
+  found = fit.best(view, marks)
+  (found.correction, if found.is_shaky() { :shaky_fit } else { none })
 }
 
 pub fn level(take file: List<u8>, request: Request) -> Leveled {
@@ -54,12 +72,12 @@ pub fn level(take file: List<u8>, request: Request) -> Leveled {
     result.file == old file
   }
 
-  // The correction that's applied puts both marks on the middle row.
+  // The correction that's applied puts two points alone on the middle row.
   claim if succeeds
-      and request is :marks(first, second)
+      and request is :marks([:point(first), :point(second)])
       and ppm.read_header(old file) returns given {
-    every mark in [first, second] {
-      horizon.levels(result.applied, Sphere { height: given.height }, mark)
+    every point in [first, second] {
+      horizon.levels(result.applied, Sphere { height: given.height }, point)
     }
   }
 
@@ -104,25 +122,23 @@ pub fn level(take file: List<u8>, request: Request) -> Leveled {
   // height may be one at which no correction could be accurate to half a pixel.
   source = ppm.read_raster(header, file[header.size..])
 
-  view = Sphere { height: header.height }
-  (applied, is_shaky) = match request {
-    :angles(asked) => (asked, false)
-    :marks(first, second) =>
-      (horizon.correction_through(view, first, second), horizon.is_shaky(view, first, second))
+  (applied, warning) = match request {
+    :angles(asked) => (asked, none)
+    :marks(marks) => correction_for(Sphere { height: header.height }, marks)
   }
 
-  if applied.is_zero() { return Leveled { file, applied, is_shaky } }
+  if applied.is_zero() { return Leveled { file, applied, warning } }
 
   var output = copy file[..header.size]
   ppm.write_raster(edit output, header, applied.apply(source))
   proof ppm.header_is_kept(file, header, output)
-  Leveled { file: output, applied, is_shaky }
+  Leveled { file: output, applied, warning }
 }
 
 // Swapping the marks changes neither the picture nor the correction.
 pub proof fn order_of_marks_is_ignored(file: List<u8>, first: Point, second: Point) {
-  claim if level(file, :marks(first, second)) returns given
-      and level(file, :marks(second, first)) returns swapped {
+  claim if level(file, :marks([:point(first), :point(second)])) returns given
+      and level(file, :marks([:point(second), :point(first)])) returns swapped {
     swapped.file == given.file and identical(swapped.applied, given.applied)
   }
 
