@@ -1,8 +1,9 @@
 // The rotation that levels a panorama.
 import parallel
+import vectors
 import extra/space
 import ./image { Image, Point }
-import ./sphere { Sphere }
+import ./sphere { Ray, Sphere }
 
 pub type Degrees = F64 where it.is_finite()
 
@@ -31,6 +32,9 @@ pub fn Correction.destination(self, view: Sphere, point: Point) -> Point {
 }
 
 fn Correction.to_source(self) -> space.Mat3<F64> { space.Mat3.from_quat(@rotation().inverse()) }
+
+// The direction in the source that points straight up in the output.
+pub fn Correction.up(self) -> Ray { @to_source().apply(vectors.vec3(0, 1, 0)) }
 
 // Returns the point of the source that the output shows at `point`.
 pub fn Correction.origin(self, view: Sphere, point: Point) -> Point {

@@ -11,6 +11,7 @@ import ./image { Point }
 import ./mark { Mark }
 import ./original
 import ./panorama { Request }
+import ./report { Miss }
 
 // Levels the horizon of an equirectangular panorama, and prints the correction that it applied.
 data Options {
@@ -109,6 +110,11 @@ fn print_correction(applied: Correction, picture_is_printed: Bool) {
   }
 }
 
+// A line that can't be printed doesn't fail the run.
+fn print_report(misses: [Miss]) {
+  for line in report.lines(misses) { io.print_error(line) }
+}
+
 fn run(options: Options) -> u8 {
   // What's saved and what's printed come from one leveling, of what was read, as the options ask.
   claim panorama.level.calls.size <= 1
@@ -169,6 +175,7 @@ fn run(options: Options) -> u8 {
   picture_is_printed = is_standard_output(options.output)
   save(output, leveled.file)
 
+  print_report(leveled.misses)
   if leveled.warning is some(warning) { Log.line("level: warning: {warning.message}") }
   print_correction(leveled.applied, picture_is_printed)
   0

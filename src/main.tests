@@ -284,23 +284,50 @@ const short_edge = "--point 20,10 --upright 21,8 21.05,8.3"
 const shaky_warning =
   "level: warning: the horizon may be far off, so add longer edges or spread your marks out\n"
 
+const three_edges_report = """
+  miss 0.02 upright 21.6,4.4 22.1,12.4
+  miss 0.02 upright 34.3,2.9 0,11.8
+  miss 0.02 upright 8.2,11.2 9.9,4.4
+
+  """
+
+const five_points_report = """
+  miss 1.63 point 31,11
+  miss 0.90 point 10,8
+  miss 0.82 point 16.8,9.6
+  miss 0.40 point 24,9.7
+  miss 0.15 point 2.9,7.1
+
+  """
+
+const short_edge_report = "miss 0.00 point 20,10\nmiss 0.00 upright 21,8 21.05,8.3\n"
+
 test "edges that are already upright copy the file exactly" with scenarios {
   with_letters(() => {
-    expect run_command("in - --upright 4,3 4,13 --upright 13,12 13,5")
-      == CommandResult { stdout: letters(), stderr: "--pitch 0 --roll 0\n" }
+    expect run_command("in - --upright 4,3 4,13 --upright 13,12 13,5") == CommandResult {
+      stdout: letters(),
+      stderr: "miss 0.00 upright 13,12 13,5\nmiss 0.00 upright 4,3 4,13\n--pitch 0 --roll 0\n",
+    }
   })
 }
 
-test "edges and points are fitted, with a warning if the fit is shaky" with scenarios {
+test "edges and points are fitted and reported, with a warning if the fit is shaky" with scenarios {
   (marks, printed, stderr) = each(
-    (three_edges, "--pitch 11.778218 --roll -7.663942", ""),
-    (five_points, "--pitch 4.306614 --roll -15.659928", ""),
-    (short_edge, "--pitch 16.309324 --roll -0.374242", shaky_warning),
+    (three_edges, "--pitch 11.778218 --roll -7.663942", three_edges_report),
+    (five_points, "--pitch 4.306614 --roll -15.659928", five_points_report),
+    (short_edge, "--pitch 16.309324 --roll -0.374242", short_edge_report + shaky_warning),
   )
   with_letters(() => {
     expect run_command("in out {marks}") == CommandResult { stdout: "{printed}\n", stderr }
     expect run_command("in again {printed}").exit_code == 0
     expect read_file("again") == read_file("out") and read_file("out") != letters()
+  })
+}
+
+test "in a pipeline, the report comes first, then the warning, then the correction" with scenarios {
+  with_letters(() => {
+    expect run_command("in - --upright 21.0,8 2105e-2,8.30 --point +20,010").stderr
+      == "{short_edge_report}{shaky_warning}--pitch 16.309324 --roll -0.374242\n"
   })
 }
 

@@ -5,6 +5,15 @@ import ./sphere { Ray, Sphere }
 // A point on the true horizon, or the ends of an edge that's really vertical.
 pub type Mark = point(Point) | upright(Point, Point)
 
+pub Mark is Shown {
+  fn text(self) -> Text {
+    match self {
+      :point(at) => "point {at}"
+      :upright(first, second) => "upright {first} {second}"
+    }
+  }
+}
+
 pub fn Mark.points(self) -> List<Point> {
   match self {
     :point(at) => [at]

@@ -6,6 +6,7 @@ import ./image { Point }
 import ./mark { Mark }
 import ./ppm
 import ./ppm_format as format
+import ./report { Miss }
 import ./sphere { Sphere }
 
 // The two ways to ask for a correction.
@@ -17,7 +18,12 @@ pub table Warning | message: LogLine {
   shaky_fit       | "the horizon may be far off, so add longer edges or spread your marks out"
 }
 
-pub data Leveled { file: List<u8>, applied: Correction, warning: Warning? }
+pub data Leveled {
+  file: List<u8>,
+  applied: Correction,
+  misses: List<Miss>,  // one for each mark, if they were fitted
+  warning: Warning?,
+}
 
 pub data WrongShape { width: Int, height: Int }
 
@@ -41,14 +47,15 @@ spec fn are_usable(view: Sphere, marks: [Mark]) -> Bool {
 }
 
 // Two points alone have a horizon that goes through both. Any other marks are fitted.
-fn correction_for(view: Sphere, marks: [Mark]) -> (Correction, Warning?) {
+fn correction_for(view: Sphere, marks: [Mark]) -> (Correction, List<Miss>, Warning?) {
   if marks is [:point(first), :point(second)] {
     through = horizon.correction_through(view, first, second)
-    return (through, if horizon.is_shaky(view, first, second) { :close_points } else { none })
+    return (through, [], if horizon.is_shaky(view, first, second) { :close_points } else { none })
   }
 
   found = fit.best(view, marks)
-  (found.correction, if found.is_shaky() { :shaky_fit } else { none })
+  misses = report.measure(view, found.correction, marks)
+  (found.correction, misses, if found.is_shaky() { :shaky_fit } else { none })
 }
 
 pub fn level(take file: List<u8>, request: Request) -> Leveled {
@@ -122,17 +129,17 @@ pub fn level(take file: List<u8>, request: Request) -> Leveled {
   // height may be one at which no correction could be accurate to half a pixel.
   source = ppm.read_raster(header, file[header.size..])
 
-  (applied, warning) = match request {
-    :angles(asked) => (asked, none)
+  (applied, misses, warning) = match request {
+    :angles(asked) => (asked, [], none)
     :marks(marks) => correction_for(Sphere { height: header.height }, marks)
   }
 
-  if applied.is_zero() { return Leveled { file, applied, warning } }
+  if applied.is_zero() { return Leveled { file, applied, misses, warning } }
 
   var output = copy file[..header.size]
   ppm.write_raster(edit output, header, applied.apply(source))
   proof ppm.header_is_kept(file, header, output)
-  Leveled { file: output, applied, warning }
+  Leveled { file: output, applied, misses, warning }
 }
 
 // Swapping the marks changes neither the picture nor the correction.

@@ -23,7 +23,7 @@ pub fn Sphere.contains(self, point: Point) -> Bool {
   -0.5 <= point.x <= 2 * F64(@height) - 0.5 and -0.5 <= point.y <= F64(@height) - 0.5
 }
 
-fn Sphere.radians_per_pixel(self) -> F64 { pi / F64(@height) }
+pub fn Sphere.radians_per_pixel(self) -> F64 { pi / F64(@height) }
 
 pub fn Sphere.longitude(self, x: F64) -> CosSin {
   space.direction((x - @center().x) * @radians_per_pixel())

@@ -33,3 +33,18 @@ for redirection in '2> /dev/full' '2>&-'; do
   eval "\"\$PROGRAM\" in.ppm - --horizon 0,0 1,0 $redirection" > out.ppm || code=$?
   if [ "$code" != 3 ]; then echo "with $redirection, the exit code is $code"; exit 1; fi
 done
+
+# A report or a warning that can't be printed doesn't fail the run. Descriptor 4 is a pipe that
+# nobody reads any more.
+mkfifo pipe
+exec 3<> pipe 4> pipe 3<&-
+for redirection in '2> /dev/full' '2>&-' '2>&4'; do
+  for marks in '--horizon 0,0.5 1,0.5 --point 2,0.5' '--point 0,0.5 --upright 0,0.5 0,0.51'; do
+    rm out.ppm
+    code=0
+    eval "\"\$PROGRAM\" in.ppm out.ppm $marks $redirection" > printed || code=$?
+    if [ "$code" != 0 ]; then echo "with $marks $redirection, the exit code is $code"; exit 1; fi
+    test "$(cat printed)" = "--pitch 0 --roll 0"
+    cmp out.ppm in.ppm
+  done
+done

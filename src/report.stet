@@ -1,0 +1,29 @@
+// Says how far each mark is from level under a correction.
+import ./correction { Correction }
+import ./mark { Mark }
+import ./sphere { Sphere }
+
+pub data Miss {
+  mark: Mark,
+  rows: F64,  // rounded to a hundredth, so that it's compared and sorted as it's printed
+}
+
+pub Miss is Shown {
+  fn text(self) -> Text { "miss {@rows.to_fixed(2)} {@mark}" }
+}
+
+// The angle whose sine is the mark's error, without a sign.
+pub fn rows_missed(view: Sphere, applied: Correction, given: Mark) -> F64 {
+  // Rounding can take the error just past 1, for a point that ends up on a pole.
+  sine = min(given.normal(view).dot(applied.up()).abs(), 1.0)
+  (sine.asin() / view.radians_per_pixel()).round_to(2)
+}
+
+pub fn measure(view: Sphere, applied: Correction, marks: [Mark]) -> List<Miss> {
+  marks.map(given => Miss { mark: given, rows: rows_missed(view, applied, given) })
+}
+
+// The largest miss comes first, and ties go by the lines' bytes.
+pub fn lines(misses: [Miss]) -> List<Text> {
+  misses.map(miss => (-miss.rows, "{miss}")).sorted().map(((_, line)) => line)
+}
