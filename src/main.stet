@@ -11,7 +11,7 @@ import ./image { Point }
 import ./mark { Mark }
 import ./original
 import ./panorama { Request }
-import ./report { Miss }
+import ./report { Limit, Miss }
 
 // Levels the horizon of an equirectangular panorama, and prints the correction that it applied.
 data Options {
@@ -20,12 +20,18 @@ data Options {
   pitch: Degrees?,         // raise the center of the picture by this much
   roll: Degrees?,          // turn the picture clockwise about its center by this much
   marked: List<MarkOption>,
+  max_miss: Limit?,  // refuse the marks if any of them misses by more than this
 }
   where (marked.size > 0) != (pitch is not none or roll is not none),
-    "give either --pitch and --roll, or marks with --point, --horizon and --upright"
+    "give either --pitch and --roll, or marks with --point, --horizon and --upright",
+    max_miss is none or marked.size > 0, "--max-miss needs marks"
 
 Options is cli.Cli {
-  input as "INPUT", output as "OUTPUT", pitch as "--pitch DEGREES", roll as "--roll DEGREES"
+  input as "INPUT",
+  output as "OUTPUT",
+  pitch as "--pitch DEGREES",
+  roll as "--roll DEGREES",
+  max_miss as "--max-miss ROWS"
 }
 
 type MarkOption =
@@ -47,12 +53,13 @@ fn Options.marks(self) -> List<Mark> {
 
 fn Options.request(self) -> Request {
   claim match result {
-    :marks(marks) => @marked.size > 0 and identical(marks, @marks())
+    :marks(marks, max_miss) =>
+      @marked.size > 0 and identical(marks, @marks()) and identical(max_miss, @max_miss)
     :angles(asked) =>
       @marked.size == 0 and asked.pitch == (@pitch else 0) and asked.roll == (@roll else 0)
   }
 
-  if @marked.size > 0 { return :marks(@marks()) }
+  if @marked.size > 0 { return :marks(@marks(), @max_miss) }
   :angles(Correction { pitch: @pitch else 0, roll: @roll else 0 })
 }
 
@@ -169,6 +176,7 @@ fn run(options: Options) -> u8 {
 
   file = io.reader_or_stdin(input).read_all()
   leveled = panorama.level(file, options.request()) catch e {
+    if e is report.OverLimit(over) { print_report(over.misses) }
     return io.report(bad_input, "level: {options.input}: {e}")
   }
 

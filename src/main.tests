@@ -331,6 +331,61 @@ test "in a pipeline, the report comes first, then the warning, then the correcti
   })
 }
 
+test "a miss above --max-miss gives the report and a refusal, and saves nothing" with scenarios {
+  limit = each("1", "0", "1.62", "1.6299")
+  output = each("out", "-")
+  with_letters(() => {
+    write_file("out", "an earlier result")
+    expect run_command("in {output} {five_points} --max-miss {limit}") == CommandResult {
+      exit_code: 1,
+      stderr: "{five_points_report}level: in: a mark misses by more than --max-miss {limit} allows\n",
+    }
+
+    expect read_file("out") == "an earlier result"
+  })
+}
+
+test "--max-miss changes nothing if no printed miss is above it" with scenarios {
+  // The points' largest miss is a little over 1.63 before it's rounded, and the edge's is over 0.
+  (marks, limit) = each(
+    (five_points, "1.63"),
+    (five_points, "1e300"),
+    (short_edge, "0"),
+    (short_edge, "-0"),
+    ("--horizon 2.9,7.1 10,8", "0"),
+    ("--point 2.9,7.1 --point 3,7", "0"),
+  )
+  with_letters(() => {
+    limited = run_command("in out {marks} --max-miss {limit}")
+    expect limited.exit_code == 0 and limited == run_command("in again {marks}")
+    expect read_file("out") == read_file("again")
+  })
+}
+
+test "--max-miss holds for a shaky fit and a zero correction too" with scenarios {
+  with_letters(() => {
+    expect run_command("in out --horizon 17.5,8.4 17.5,8.6 --point 17.9,8.5 --max-miss 0.09")
+      == CommandResult {
+        exit_code: 1,
+        stderr: "miss 0.10 point 17.5,8.4\nmiss 0.10 point 17.5,8.6\nmiss 0.00 point 17.9,8.5\nlevel: in: a mark misses by more than --max-miss 0.09 allows\n",
+      }
+
+    expect read_file("out") is none
+  })
+}
+
+test "--max-miss needs marks, and a finite number that isn't negative" with scenarios {
+  options = each(
+    "--max-miss 1",
+    "--max-miss 1 --pitch 0",
+    "--horizon 0,0 1,0 --max-miss {each("-0.001", "inf", "nan", "1e999", "few", "")}",
+  )
+  with_tool(() => {
+    expect run_command("in out {options}").exit_code == 2
+    expect read_file("out") is none
+  })
+}
+
 const unsettled = "the marks don't settle the horizon, since many fit them equally well. Add points or edges in other directions"
 
 test "marks that can't be fitted are refused" with scenarios {

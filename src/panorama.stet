@@ -6,11 +6,11 @@ import ./image { Point }
 import ./mark { Mark }
 import ./ppm
 import ./ppm_format as format
-import ./report { Miss }
+import ./report { Limit, Miss }
 import ./sphere { Sphere }
 
 // The two ways to ask for a correction.
-pub type Request = angles(Correction) | marks(List<Mark>)
+pub type Request = angles(Correction) | marks(List<Mark>, max_miss: Limit?)
 
 // Why a correction from marks may be far off.
 pub table Warning | message: LogLine {
@@ -38,16 +38,25 @@ pub spec fn can_be_leveled(file: [u8], given: ppm.Header, request: Request) -> B
   format.has_header(file, given)
     and given.width == 2 * given.height
     and format.is_whole(given, file[given.size..])
-    and if request is :marks(marks) { are_usable(Sphere { height: given.height }, marks) }
+    and if request is :marks(marks, max_miss) {
+      are_usable(Sphere { height: given.height }, marks, max_miss)
+    }
 }
 
-spec fn are_usable(view: Sphere, marks: [Mark]) -> Bool {
+spec fn are_usable(view: Sphere, marks: [Mark], max_miss: Limit?) -> Bool {
   if marks is [:point(first), :point(second)] { return horizon.are_usable(view, first, second) }
   fit.are_usable(view, marks)
+    and if max_miss is some(limit) and fit.best(view, marks) returns found {
+      every given in marks { report.rows_missed(view, found.correction, given) <= limit }
+    }
 }
 
 // Two points alone have a horizon that goes through both. Any other marks are fitted.
-fn correction_for(view: Sphere, marks: [Mark]) -> (Correction, List<Miss>, Warning?) {
+fn correction_for(
+  view: Sphere,
+  marks: [Mark],
+  max_miss: Limit?,
+) -> (Correction, List<Miss>, Warning?) {
   if marks is [:point(first), :point(second)] {
     through = horizon.correction_through(view, first, second)
     return (through, [], if horizon.is_shaky(view, first, second) { :close_points } else { none })
@@ -55,6 +64,10 @@ fn correction_for(view: Sphere, marks: [Mark]) -> (Correction, List<Miss>, Warni
 
   found = fit.best(view, marks)
   misses = report.measure(view, found.correction, marks)
+  if max_miss is some(limit) and not misses.all(miss => miss.rows <= limit) {
+    fail report.OverLimit { misses, limit }
+  }
+
   (found.correction, misses, if found.is_shaky() { :shaky_fit } else { none })
 }
 
@@ -81,7 +94,7 @@ pub fn level(take file: List<u8>, request: Request) -> Leveled {
 
   // The correction that's applied puts two points alone on the middle row.
   claim if succeeds
-      and request is :marks([:point(first), :point(second)])
+      and request is :marks([:point(first), :point(second)], _)
       and ppm.read_header(old file) returns given {
     every point in [first, second] {
       horizon.levels(result.applied, Sphere { height: given.height }, point)
@@ -131,7 +144,7 @@ pub fn level(take file: List<u8>, request: Request) -> Leveled {
 
   (applied, misses, warning) = match request {
     :angles(asked) => (asked, [], none)
-    :marks(marks) => correction_for(Sphere { height: header.height }, marks)
+    :marks(marks, max_miss) => correction_for(Sphere { height: header.height }, marks, max_miss)
   }
 
   if applied.is_zero() { return Leveled { file, applied, misses, warning } }
@@ -144,8 +157,8 @@ pub fn level(take file: List<u8>, request: Request) -> Leveled {
 
 // Swapping the marks changes neither the picture nor the correction.
 pub proof fn order_of_marks_is_ignored(file: List<u8>, first: Point, second: Point) {
-  claim if level(file, :marks([:point(first), :point(second)])) returns given
-      and level(file, :marks([:point(second), :point(first)])) returns swapped {
+  claim if level(file, :marks([:point(first), :point(second)], none)) returns given
+      and level(file, :marks([:point(second), :point(first)], none)) returns swapped {
     swapped.file == given.file and identical(swapped.applied, given.applied)
   }
 

@@ -3,6 +3,9 @@ import ./correction { Correction }
 import ./mark { Mark }
 import ./sphere { Sphere }
 
+// The largest miss that the user accepts.
+pub type Limit = F64 where it.is_finite() and it >= 0, "has to be a number of rows, 0 or more"
+
 pub data Miss {
   mark: Mark,
   rows: F64,  // rounded to a hundredth, so that it's compared and sorted as it's printed
@@ -10,6 +13,13 @@ pub data Miss {
 
 pub Miss is Shown {
   fn text(self) -> Text { "miss {@rows.to_fixed(2)} {@mark}" }
+}
+
+// A refusal for a miss above the limit. It holds every mark's miss, for the report.
+pub data OverLimit { misses: List<Miss>, limit: Limit }
+
+pub OverLimit is Shown {
+  fn text(self) -> LogLine { "a mark misses by more than --max-miss {@limit} allows" }
 }
 
 // The angle whose sine is the mark's error, without a sign.
