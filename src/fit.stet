@@ -1,10 +1,11 @@
 // Works out the correction that best fits any number of points and upright edges.
+import vectors
 import ./correction { Correction }
 import ./horizon
 import ./image { Point }
 import ./least_squares
 import ./mark { Mark }
-import ./sphere { Sphere }
+import ./sphere { Ray, Sphere }
 
 pub type Problem = bad_ends(Point, Point) | unsettled | through_poles
 
@@ -31,8 +32,28 @@ const min_firmness = 1e-9
 // thousandth counts as within it.
 const pole_margin = 0.001.to_radians().sin() + 1e-14
 
+type Bits = (u64, u64, u64)
+
+fn normal_bits(view: Sphere, given: Mark) -> Bits {
+  normal = given.normal(view)
+  (normal.x.bits(), normal.y.bits(), normal.z.bits())
+}
+
+fn from_bits(bits: Bits) -> Ray {
+  vectors.vec3(F64.from_bits(bits.0), F64.from_bits(bits.1), F64.from_bits(bits.2))
+}
+
+// Sorting keeps the order that the marks were given in out of the arithmetic. Floats can tie
+// without being the same, as 0 and -0 do, so it's their bits that are sorted.
 fn solve(view: Sphere, marks: [Mark]) -> least_squares.Solution {
-  least_squares.solve(marks.map(given => given.normal(view)))
+  least_squares.solve(marks.map(given => normal_bits(view, given)).sorted().map(from_bits))
+}
+
+// The upper side is taken for the sky. A horizon through the poles has no upper side.
+fn fit_from(solution: least_squares.Solution) -> Fit {
+  axis = solution.direction
+  up = if axis.y < 0 { axis * -1.0 } else { axis }
+  Fit { correction: horizon.upright(up), firmness: solution.firmness }
 }
 
 // Every mark is in the picture, no edge's ends are the same or opposite, to within a billionth of a
@@ -49,6 +70,7 @@ pub spec fn are_usable(view: Sphere, marks: [Mark]) -> Bool {
 
 pub fn best(view: Sphere, marks: [Mark]) -> Fit {
   claim succeeds == are_usable(view, marks)
+  claim if succeeds { identical(result, fit_from(solve(view, marks))) }
 
   for given in marks {
     if given.points().first_where(point => not view.contains(point)) is some(point) {
@@ -64,10 +86,27 @@ pub fn best(view: Sphere, marks: [Mark]) -> Fit {
 
   solution = solve(view, marks)
   if solution.firmness < min_firmness { fail Problem.unsettled }
+  if solution.direction.y.abs() <= pole_margin { fail Problem.through_poles }
+  fit_from(solution)
+}
 
-  // The upper side is taken for the sky, and a horizon through the poles has no upper side.
-  axis = solution.direction
-  if axis.y.abs() <= pole_margin { fail Problem.through_poles }
-  up = if axis.y < 0 { axis * -1.0 } else { axis }
-  Fit { correction: horizon.upright(up), firmness: solution.firmness }
+// Reordering the marks, or an edge's ends, changes neither whether they're accepted, nor the fit.
+pub proof fn order_is_ignored(view: Sphere, marks: [Mark], flipped: [Mark], shuffled: [Mark]) {
+  require mark.is_reordering(marks, flipped, shuffled)
+  claim are_usable(view, marks) == are_usable(view, shuffled)
+  claim if best(view, marks) returns given and best(view, shuffled) returns reordered {
+    identical(reordered, given)
+  }
+
+  prove every i in 0..marks.size { identical(flipped[i].normal(view), marks[i].normal(view)) } by {
+    mark.order_of_ends_is_ignored(view, marks[i], flipped[i])
+  }
+
+  prove flipped.map(given => normal_bits(view, given))
+    == marks.map(given => normal_bits(view, given))
+
+  permutation_map(shuffled, flipped, given => normal_bits(view, given))
+  prove shuffled.map(given => normal_bits(view, given)).sorted()
+    == marks.map(given => normal_bits(view, given)).sorted()
+  prove identical(solve(view, shuffled), solve(view, marks))
 }

@@ -26,6 +26,33 @@ pub fn Mark.points(self) -> List<Point> {
 pub fn Mark.normal(self, view: Sphere) -> Ray {
   match self {
     :point(at) => view.ray_through(at)
-    :upright(first, second) => view.ray_through(first).cross(view.ray_through(second))
+    :upright(first, second) => {
+      (start, end) = in_fixed_order(first, second)
+      view.ray_through(start).cross(view.ray_through(end))
+    }
   }
+}
+
+// Keeps the order that the ends were given in out of the arithmetic.
+fn in_fixed_order(first: Point, second: Point) -> (Point, Point) {
+  is_swapped = (second.x.bits(), second.y.bits()) < (first.x.bits(), first.y.bits())
+  if is_swapped { (second, first) } else { (first, second) }
+}
+
+// The same mark, though an edge's ends may be swapped.
+pub spec fn is_same(given: Mark, other: Mark) -> Bool {
+  identical(other, given)
+    or (given is :upright(first, second) and identical(other, Mark.upright(second, first)))
+}
+
+// `flipped` is `marks` with any of the edges' ends swapped, and `shuffled` is that in any order.
+pub spec fn is_reordering(marks: [Mark], flipped: [Mark], shuffled: [Mark]) -> Bool {
+  flipped.size == marks.size
+    and (every i in 0..marks.size { is_same(marks[i], flipped[i]) })
+    and is_permutation(shuffled, flipped)
+}
+
+pub proof fn order_of_ends_is_ignored(view: Sphere, given: Mark, other: Mark) {
+  require is_same(given, other)
+  claim identical(other.normal(view), given.normal(view))
 }

@@ -2,7 +2,6 @@
 import ./correction { Correction }
 import ./fit
 import ./horizon
-import ./image { Point }
 import ./mark { Mark }
 import ./ppm
 import ./ppm_format as format
@@ -38,17 +37,12 @@ pub spec fn can_be_leveled(file: [u8], given: ppm.Header, request: Request) -> B
   format.has_header(file, given)
     and given.width == 2 * given.height
     and format.is_whole(given, file[given.size..])
-    and if request is :marks(marks, max_miss) {
-      are_usable(Sphere { height: given.height }, marks, max_miss)
-    }
+    and if request is :marks(marks, _) { are_usable(Sphere { height: given.height }, marks) }
 }
 
-spec fn are_usable(view: Sphere, marks: [Mark], max_miss: Limit?) -> Bool {
+spec fn are_usable(view: Sphere, marks: [Mark]) -> Bool {
   if marks is [:point(first), :point(second)] { return horizon.are_usable(view, first, second) }
   fit.are_usable(view, marks)
-    and if max_miss is some(limit) and fit.best(view, marks) returns found {
-      every given in marks { report.rows_missed(view, found.correction, given) <= limit }
-    }
 }
 
 // Two points alone have a horizon that goes through both. Any other marks are fitted.
@@ -72,9 +66,21 @@ fn correction_for(
 }
 
 pub fn level(take file: List<u8>, request: Request) -> Leveled {
-  // A good picture is never refused, and nothing else is accepted.
+  // A good picture is only refused for a miss above the limit, and nothing else is accepted.
   claim every given: ppm.Header {
-    if can_be_leveled(old file, given, request) { succeeds }
+    if can_be_leveled(old file, given, request) { succeeds or fails report.OverLimit { .. } }
+  }
+
+  // That refusal comes last, and has each mark's miss under the correction that was fitted.
+  claim if fails report.OverLimit { misses, limit } {
+    given = ppm.read_header(old file)
+    view = Sphere { height: given.height }
+    can_be_leveled(old file, given, request)
+      and request is :marks(marks, some(asked))
+      and marks is not [:point(_), :point(_)]
+      and identical(limit, asked)
+      and identical(misses, report.measure(view, fit.best(view, marks).correction, marks))
+      and any miss in misses { not (miss.rows <= limit) }
   }
 
   claim if succeeds { can_be_leveled(old file, ppm.read_header(old file), request) }
@@ -155,14 +161,56 @@ pub fn level(take file: List<u8>, request: Request) -> Leveled {
   Leveled { file: output, applied, misses, warning }
 }
 
-// Swapping the marks changes neither the picture nor the correction.
-pub proof fn order_of_marks_is_ignored(file: List<u8>, first: Point, second: Point) {
-  claim if level(file, :marks([:point(first), :point(second)], none)) returns given
-      and level(file, :marks([:point(second), :point(first)], none)) returns swapped {
-    swapped.file == given.file and identical(swapped.applied, given.applied)
+// Reordering the marks, or an edge's ends, changes neither whether they're accepted, nor the
+// picture, nor the correction.
+pub proof fn order_of_marks_is_ignored(
+  file: List<u8>,
+  marks: List<Mark>,
+  flipped: List<Mark>,
+  shuffled: List<Mark>,
+  max_miss: Limit?,
+) {
+  require mark.is_reordering(marks, flipped, shuffled)
+  claim if level(file, :marks(marks, max_miss)) returns _ {
+    level(file, :marks(shuffled, max_miss)) never fails _
+  }
+
+  claim if level(file, :marks(marks, max_miss)) returns given
+      and level(file, :marks(shuffled, max_miss)) returns reordered {
+    reordered.file == given.file and identical(reordered.applied, given.applied)
   }
 
   if ppm.read_header(file) returns header {
-    horizon.order_is_ignored(Sphere { height: header.height }, first, second)
+    correction_ignores_order(Sphere { height: header.height }, marks, flipped, shuffled, max_miss)
+  }
+}
+
+proof fn correction_ignores_order(
+  view: Sphere,
+  marks: List<Mark>,
+  flipped: List<Mark>,
+  shuffled: List<Mark>,
+  max_miss: Limit?,
+) {
+  require mark.is_reordering(marks, flipped, shuffled)
+  claim if correction_for(view, marks, max_miss) returns _ {
+    correction_for(view, shuffled, max_miss) never fails _
+  }
+
+  claim if correction_for(view, marks, max_miss) returns given
+      and correction_for(view, shuffled, max_miss) returns reordered {
+    identical(reordered.0, given.0)
+  }
+
+  permutation_size(shuffled, flipped)
+  if marks is [:point(first), :point(second)] {
+    prove identical(shuffled, marks) or identical(shuffled, [Mark.point(second), Mark.point(first)])
+    horizon.order_is_ignored(view, first, second)
+  } else {
+    prove shuffled is not [:point(_), :point(_)]
+    fit.order_is_ignored(view, marks, flipped, shuffled)
+    if max_miss is some(limit) and fit.best(view, marks) returns found {
+      report.order_is_ignored(view, found.correction, marks, flipped, shuffled, limit)
+    }
   }
 }

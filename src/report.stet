@@ -37,3 +37,25 @@ pub fn measure(view: Sphere, applied: Correction, marks: [Mark]) -> List<Miss> {
 pub fn lines(misses: [Miss]) -> List<Text> {
   misses.map(miss => (-miss.rows, "{miss}")).sorted().map(((_, line)) => line)
 }
+
+pub spec fn are_within(view: Sphere, applied: Correction, marks: [Mark], limit: Limit) -> Bool {
+  every given in marks { rows_missed(view, applied, given) <= limit }
+}
+
+pub proof fn order_is_ignored(
+  view: Sphere,
+  applied: Correction,
+  marks: [Mark],
+  flipped: [Mark],
+  shuffled: [Mark],
+  limit: Limit,
+) {
+  require mark.is_reordering(marks, flipped, shuffled)
+  claim are_within(view, applied, marks, limit) == are_within(view, applied, shuffled, limit)
+
+  prove every i in 0..marks.size { identical(flipped[i].normal(view), marks[i].normal(view)) } by {
+    mark.order_of_ends_is_ignored(view, marks[i], flipped[i])
+  }
+
+  prove are_within(view, applied, marks, limit) == are_within(view, applied, flipped, limit)
+}
