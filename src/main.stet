@@ -144,6 +144,22 @@ fn run(options: Options) -> u8 {
 
   claim if succeeds and result == 0 { save returned _ and print_correction returned _ }
 
+  // The report is that leveling's, and comes before the correction.
+  claim before print_correction(_, _) { print_report returned _ }
+  claim before print_report(misses) {
+    (any panorama.level(_, _) returned leveled { identical(misses, leveled.misses) })
+      or (any panorama.level(_, _) failed report.OverLimit(over) { identical(misses, over.misses) })
+  }
+
+  // No picture is saved with a miss above --max-miss.
+  claim before save(_, _) {
+    any panorama.level(_, _) returned leveled {
+      if options.max_miss is some(limit) {
+        every miss in leveled.misses { miss.rows <= limit }
+      }
+    }
+  }
+
   // Nothing is saved until each place that's written to has been found not to be the input.
   claim before save(target, _) {
     any original.find(input) returned source {

@@ -107,6 +107,21 @@ pub fn level(take file: List<u8>, request: Request) -> Leveled {
     }
   }
 
+  // Any other marks get the fit, and each one's miss under the correction that's applied.
+  claim if succeeds and request is :marks(marks, _) and ppm.read_header(old file) returns given {
+    view = Sphere { height: given.height }
+    if marks is [:point(_), :point(_)] {
+      result.misses.is_empty()
+    } else {
+      identical(result.applied, fit.best(view, marks).correction)
+        and identical(result.misses, report.measure(view, result.applied, marks))
+    }
+  }
+
+  claim if succeeds and request is :marks(_, some(limit)) {
+    every miss in result.misses { miss.rows <= limit }
+  }
+
   // A picture is refused for its shape exactly when that's wrong, and the failure has its size.
   claim if ppm.read_header(old file) returns given {
     if given.width == 2 * given.height {

@@ -30,6 +30,11 @@ pub fn rows_missed(view: Sphere, applied: Correction, given: Mark) -> F64 {
 }
 
 pub fn measure(view: Sphere, applied: Correction, marks: [Mark]) -> List<Miss> {
+  claim result.size == marks.size
+  claim every at, miss in result {
+    identical(miss.mark, marks[at]) and identical(miss.rows, rows_missed(view, applied, marks[at]))
+  }
+
   marks.map(given => Miss { mark: given, rows: rows_missed(view, applied, given) })
 }
 
