@@ -18,3 +18,16 @@ if cmp -s in.ppm out.ppm; then echo "the roll changed nothing"; exit 1; fi
 correction=$("$PROGRAM" in.ppm out.ppm --horizon 1200,4400 5100,3900)
 test "$(wc -c < out.ppm)" = "$(wc -c < in.ppm)"
 "$PROGRAM" in.ppm - $correction 2> printed | cmp - out.ppm
+
+# Ten thousand marks that agree with those two give the same picture, and a line each.
+marks=$(yes -- '--horizon 1200,4400 5100,3900' | head -n 5000)
+"$PROGRAM" in.ppm - $marks --max-miss 0 2> printed | cmp - out.ppm
+test "$(grep -c '^miss 0.00 point ' printed)" = 10000
+test "$(tail -n 1 printed)" = "$correction"
+
+# One typo among them is at the top of the report, and nothing is saved.
+code=0
+"$PROGRAM" in.ppm refused.ppm $marks --point 1200,4500 --max-miss 1 2> printed || code=$?
+test "$code" = 1
+test ! -e refused.ppm
+head -n 1 printed | grep -q '^miss 9[0-9]\.[0-9][0-9] point 1200,4500$'
