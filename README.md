@@ -54,9 +54,9 @@ first. `--max-miss ROWS` refuses the marks, and saves nothing, if a printed miss
     level: tilted.ppm: a mark misses by more than --max-miss 2 allows
 
 A bad mark pulls the fit toward itself, so the good ones miss too. Check the top one, and run again.
-Here 367 was a typo for 267, and with that mended, no miss is above 0.26. Give five marks or more,
-since among fewer a good one can come out on top. Any two marks can be fitted exactly, so their misses
-tell you nothing. Two points alone get no report, and pass any `--max-miss`.
+Here 367 was a typo for 267, and with that mended, no miss is above 0.26. Mark all round the picture,
+since a good mark can come out on top where there are few. Any two marks can be fitted exactly, so their
+misses tell you nothing. Two points alone get no report, and pass any `--max-miss`.
 
 ### Streams, exit codes and files
 `-` stands for standard input or output. When the picture goes to standard output, the correction

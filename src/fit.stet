@@ -98,9 +98,7 @@ pub proof fn order_is_ignored(view: Sphere, marks: [Mark], flipped: [Mark], shuf
     identical(reordered, given)
   }
 
-  prove every i in 0..marks.size { identical(flipped[i].normal(view), marks[i].normal(view)) } by {
-    mark.order_of_ends_is_ignored(view, marks[i], flipped[i])
-  }
+  prove every i in 0..marks.size { identical(flipped[i].normal(view), marks[i].normal(view)) }
 
   prove flipped.map(given => normal_bits(view, given))
     == marks.map(given => normal_bits(view, given))

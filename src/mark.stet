@@ -51,8 +51,3 @@ pub spec fn is_reordering(marks: [Mark], flipped: [Mark], shuffled: [Mark]) -> B
     and (every i in 0..marks.size { is_same(marks[i], flipped[i]) })
     and is_permutation(shuffled, flipped)
 }
-
-pub proof fn order_of_ends_is_ignored(view: Sphere, given: Mark, other: Mark) {
-  require is_same(given, other)
-  claim identical(other.normal(view), given.normal(view))
-}

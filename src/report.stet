@@ -47,6 +47,7 @@ pub spec fn are_within(view: Sphere, applied: Correction, marks: [Mark], limit: 
   every given in marks { rows_missed(view, applied, given) <= limit }
 }
 
+// Reordering the marks, or an edge's ends, can't take a miss over a limit or back.
 pub proof fn order_is_ignored(
   view: Sphere,
   applied: Correction,
@@ -58,9 +59,7 @@ pub proof fn order_is_ignored(
   require mark.is_reordering(marks, flipped, shuffled)
   claim are_within(view, applied, marks, limit) == are_within(view, applied, shuffled, limit)
 
-  prove every i in 0..marks.size { identical(flipped[i].normal(view), marks[i].normal(view)) } by {
-    mark.order_of_ends_is_ignored(view, marks[i], flipped[i])
-  }
+  prove every i in 0..marks.size { identical(flipped[i].normal(view), marks[i].normal(view)) }
 
   prove are_within(view, applied, marks, limit) == are_within(view, applied, flipped, limit)
 }
