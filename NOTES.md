@@ -1,13 +1,15 @@
 # Notes
 
 ## Open questions about the spec
-None.
+- Should a zero correction be noted too? The ticket on notes makes no exception, but rule 2 and
+  SPEC.md promise the file back byte for byte. That rule is kept, so a shot that was level already
+  gets no note, and looks like one that hasn't been done.
 
 ## Rules that must always hold
 1. Every source pixel that's read lies inside the picture: columns wrap around the width, and rows
    are clamped at the top and the bottom.
 2. A zero correction gives me my file back, byte for byte.
-3. The output is the same size as the input.
+3. The output has the input's width and height.
 4. A picture whose width isn't twice its height is refused, and I'm told its size.
 5. If I mark exactly two points and no edge, both end up on the middle row, within half a pixel.
 6. The correction that's printed is the one that was applied, so reusing it gives the same result.
@@ -19,9 +21,17 @@ None.
 10. Every reported miss is true of the correction that was fitted, and no picture is saved with one
     above my `--max-miss`.
 11. No other correction fits my marks better, beyond rounding.
+12. A note that's added says exactly the correction that was applied.
+13. A note never changes a pixel or the picture's width and height, and the result is still a good PPM
+    that I can level again.
 
 ## Other rules
-- The output keeps the input's header, comments included, and so its encoding and maximum value.
+- The output keeps every byte of the input's header, and so its comments, encoding and maximum value.
+- Unless the correction is zero, the header gains a note: `# leveled`, a space, the correction as it's
+  printed, and an LF. It goes right before the width's first digit, after an added LF if the byte
+  before that digit isn't one. It's never wrapped, however long the angles are.
+- A correction is zero if both angles are printed as 0, even from marks. A whole turn isn't zero.
+- An earlier note is a comment like any other, so it stays, and has no effect on the run.
 - Samples are blended as they're stored, with no gamma conversion, since a PPM doesn't reliably say
   which curve it uses.
 - Four pixels are blended everywhere. The source's pixels are much narrower near the poles, so in a
