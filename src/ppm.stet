@@ -127,6 +127,15 @@ pub fn read_header(file: [u8]) -> Header {
   Header { encoding, width, height, maxval, size: at + 1, ends_in_cr: last == '\r' }
 }
 
+// Returns a header's bytes with one more comment, on a line of its own right before the width.
+pub fn with_comment(header: [u8], comment: Str) -> List<u8> {
+  require header.size >= 2
+
+  width_start = skip_blanks(header, 2)
+  line_break = if header[width_start - 1] == '\n' { "" } else { "\n" }
+  concat([header[..width_start], "{line_break}# {comment}\n", header[width_start..]])
+}
+
 // Reads the picture from `raster`, which is all of the file that follows the header.
 pub fn read_raster(header: Header, raster: [u8]) -> Image {
   claim if succeeds {

@@ -22,6 +22,19 @@ test "a header may have comments and any whitespace" {
   }
 }
 
+test "a new comment starts a line, right before the width's first digit" {
+  (header, commented) = each(
+    ("P6\n4 2\n255\n", "P6\n# new\n4 2\n255\n"),
+    ("P3\r\n004 2\r\n9\r", "P3\r\n# new\n004 2\r\n9\r"),
+    ("P6\n# 8 4\n4 # wide\n2 255#\n", "P6\n# 8 4\n# new\n4 # wide\n2 255#\n"),
+    ("P6 4 2 255 ", "P6 \n# new\n4 2 255 "),
+    ("P64 2 255 ", "P6\n# new\n4 2 255 "),
+    ("P6#1\r4 2 255 ", "P6#1\r\n# new\n4 2 255 "),
+    ("P6\n\t4 2 255 ", "P6\n\t\n# new\n4 2 255 "),
+  )
+  expect with_comment(header, "new") == commented.bytes
+}
+
 test "samples that look like whitespace or a comment are samples" {
   expect decode("P6 2 1 255\n\n #abc").pixels == [[10, 32, 35], [97, 98, 99]]
 }
