@@ -5,9 +5,13 @@ import server/scenarios {
 }
 
 import unix { SignalKind }
+import ./ppm
 
 const small = "P6\n# a note\n4 2\n255\naaabbbcccdddeeefffggghhh"
-const upside_down = "P6\n# a note\n4 2\n255\nhhhgggfffeeedddcccbbbaaa"
+
+fn upside_down(roll: Int) -> Text {
+  "P6\n# a note\n# leveled --pitch 0 --roll {roll}\n4 2\n255\nhhhgggfffeeedddcccbbbaaa"
+}
 
 fn with_tool(scene: fn()) {
   scenarios.run(main, autostart: false, files: [("in", small)], scene)
@@ -18,17 +22,23 @@ fn expect_refusal(arguments: Str, exit_code: Int, message: Str) {
   expect read_file("out") is none
 }
 
+// Comparing the whole files wouldn't do, since a note alone makes them differ.
+fn has_other_pixels(name: Str, original: Str) -> Bool {
+  saved = read_file_bytes(name) else return false
+  not saved.ends_with(original[ppm.read_header(original).size..])
+}
+
 test "saves the leveled picture, and prints the correction" with scenarios {
   with_tool(() => {
     expect run_command("in out --roll -180") == CommandResult { stdout: "--pitch 0 --roll -180\n" }
-    expect read_file("out") == upside_down
+    expect read_file("out") == upside_down(-180)
   })
 }
 
 test "in a pipeline, the correction goes to standard error" with scenarios {
   with_tool(() => {
     expect run_command("- - --roll 180", input: small)
-      == CommandResult { stdout: upside_down, stderr: "--pitch 0 --roll 180\n" }
+      == CommandResult { stdout: upside_down(180), stderr: "--pitch 0 --roll 180\n" }
   })
 }
 
@@ -36,12 +46,85 @@ test "a plain picture stays plain" with scenarios {
   with_tool(() => {
     write_file("in", "P3\n2 1\n1000\n1 2 3 400 500 1000\n")
     expect run_command("in out --roll 180").exit_code == 0
-    expect read_file("out") == "P3\n2 1\n1000\n400 500 1000\n1 2 3\n"
+    expect read_file("out")
+      == "P3\n# leveled --pitch 0 --roll 180\n2 1\n1000\n400 500 1000\n1 2 3\n"
+  })
+}
+
+test "the correction is noted right before the width, as it's printed" with scenarios {
+  (file, options, noted) = each(
+    ("P6\n2 1\n255\nABCDEF", "--roll 180", "P6\n# leveled --pitch 0 --roll 180\n2 1\n255\nDEFABC"),
+    (
+      "P3\n# shot 12\n4 2\n# 8 bits\n255\n0 200 0\n10 180 1\n20 160 4\n30 140 9\n40 120 16\n50 100 25\n60 80 36\n70 60 49\n",
+      "--roll -9.0 --pitch 14.50",
+      "P3\n# shot 12\n# leveled --pitch 14.5 --roll -9\n4 2\n# 8 bits\n255\n1 199 0\n14 172 3\n27 146 10\n28 144 8\n34 132 14\n48 104 23\n61 79 37\n63 74 42\n",
+    ),
+    (
+      "P6 2 1 65535 ABCDEFGHIJKL",
+      "--roll -180",
+      "P6 \n# leveled --pitch 0 --roll -180\n2 1 65535 GHIJKLABCDEF",
+    ),
+    (
+      "P6\r# shot 12\r2 1\r255\rABCDEF",
+      "--roll 180",
+      "P6\r# shot 12\r\n# leveled --pitch 0 --roll 180\n2 1\r255\rDEFABC",
+    ),
+    (
+      "P6\n2 1\n255\nABCDEF",
+      "--pitch -0 --roll 360",
+      "P6\n# leveled --pitch 0 --roll 360\n2 1\n255\nABCDEF",
+    ),
+  )
+  with_tool(() => {
+    write_file("in", file)
+    expect run_command("in out {options}").exit_code == 0 and read_file("out") == noted
+    expect run_command("- - {options}", input: file).stdout == noted
+  })
+}
+
+test "a correction from marks is noted, and the marks aren't" with scenarios {
+  (marks, printed, pixels) = each(
+    (
+      "--horizon 2,1.1 4,1.6",
+      "--pitch -2.806698 --roll -18.278622",
+      "vplffeitgtbsrfmphlolqroqoopjdiqrklonhqfjkcnlmipqmotoektnsqvnxtmorjuqqtpslmqoopttqttouponrvkwfpip",
+    ),
+    (
+      "--point 1,1.3 --upright 3.2,0.6 3,2.4 --upright 6,0.5 6.1,2.5",
+      "--pitch -0.941181 --roll -7.883094",
+      "ligierwvinlltdptgnslvupppopjcenpklopgqfiibikigqqmpuqfmxnvqwmyslmphwotvptnkqlpprwntsnpqtpwrovhnpj",
+    ),
+  )
+  with_tool(() => {
+    write_file(
+      "in",
+      "P6\n8 4\n255\nbcclfxzvjitgtbsvfnumzxqlroqibalokmnqfrfhhafkfeqqlqvrfoznxqylzsllofymwxouqhpipqqzlvoolsxrxopvhkwf",
+    )
+    ran = run_command("in - {marks}")
+    expect ran.exit_code == 0 and ran.stderr.lines().last() == printed
+    expect ran.stdout == "P6\n# leveled {printed}\n8 4\n255\n{pixels}"
+    expect ran.stderr.contains("miss 0.05 point 1,1.3") == marks.contains("--point")
+  })
+}
+
+test "a picture that's leveled twice has two notes, oldest first" with scenarios {
+  with_tool(() => {
+    write_file("in", "P6\n# shot 12\n2 1\n255\nABCDEF")
+    expect run_command("in once --roll 180") == CommandResult { stdout: "--pitch 0 --roll 180\n" }
+    expect run_command("once - --roll -180") == CommandResult {
+      stdout: "P6\n# shot 12\n# leveled --pitch 0 --roll 180\n# leveled --pitch 0 --roll -180\n2 1\n255\nABCDEF",
+      stderr: "--pitch 0 --roll -180\n",
+    }
   })
 }
 
 test "a zero correction copies the file exactly" with scenarios {
-  file = each(small, "P6 002\t1 #\r65535 aabbccddeeff\n\n", "P3 2 1 9  1 2 03 # a\r\n4 5 6")
+  file = each(
+    small,
+    upside_down(180),
+    "P6 002\t1 #\r65535 aabbccddeeff\n\n",
+    "P3 2 1 9  1 2 03 # a\r\n4 5 6",
+  )
   options = each("--pitch 0", "--roll 0.0", "--pitch -0 --roll 0")
   with_tool(() => {
     write_file("in", file)
@@ -142,11 +225,12 @@ test "CR LF is reported after a wrong shape, and before a sample that's too larg
 }
 
 test "CR LF is fine where it leaves no doubt about the first pixel" with scenarios {
+  note = "# leveled --pitch 0 --roll 180\n"
   (file, turned) = each(
-    ("P6\r\n2 1\r\n255\r\nABCDE", "P6\r\n2 1\r\n255\rCDE\nAB"),
-    ("P6\r\n2 1\r\n255\n\nBCDEF\r\n", "P6\r\n2 1\r\n255\nDEF\nBC"),
-    ("P6 2 1 255\rABC\nEF\r\n", "P6 2 1 255\r\nEFABC"),
-    ("P3\r\n2 1\r\n9\r\n1 2 3 4 5 6\r\n", "P3\r\n2 1\r\n9\r4 5 6\n1 2 3\n"),
+    ("P6\r\n2 1\r\n255\r\nABCDE", "P6\r\n{note}2 1\r\n255\rCDE\nAB"),
+    ("P6\r\n2 1\r\n255\n\nBCDEF\r\n", "P6\r\n{note}2 1\r\n255\nDEF\nBC"),
+    ("P6 2 1 255\rABC\nEF\r\n", "P6 \n{note}2 1 255\r\nEFABC"),
+    ("P3\r\n2 1\r\n9\r\n1 2 3 4 5 6\r\n", "P3\r\n{note}2 1\r\n9\r4 5 6\n1 2 3\n"),
   )
   with_tool(() => {
     write_file("in", file)
@@ -320,7 +404,7 @@ test "edges and points are fitted and reported, with a warning if the fit is sha
   with_letters(() => {
     expect run_command("in out {marks}") == CommandResult { stdout: "{printed}\n", stderr }
     expect run_command("in again {printed}").exit_code == 0
-    expect read_file("again") == read_file("out") and read_file("out") != letters()
+    expect read_file("again") == read_file("out") and has_other_pixels("out", letters())
   })
 }
 
@@ -425,7 +509,7 @@ test "the printed correction gives the same picture again" with scenarios {
   )
   with_tool(() => {
     first = run_command("in out {options}")
-    expect first.exit_code == 0 and read_file("out") != small
+    expect first.exit_code == 0 and has_other_pixels("out", small)
     expect run_command("in again {first.stdout.trim()}") == first
     expect read_file("again") == read_file("out")
   })
@@ -436,6 +520,10 @@ fn expect_repeated(asked: Correction) {
     printed = run_command("in out --pitch {asked.pitch} --roll {asked.roll}").stdout.trim()
     ["--pitch", pitch, "--roll", roll] = printed.words().list() else panic("printed {printed}")
     expect pitch.to_float() == asked.pitch and roll.to_float() == asked.roll
+
+    note = if asked.pitch == 0 and asked.roll == 0 { "" } else { "# leveled {printed}\n" }
+    saved = read_file_bytes("out") else panic("nothing was saved")
+    expect saved.starts_with("P6\n# a note\n{note}4 2\n255\n")
     expect run_command("in again {printed}") == CommandResult { stdout: "{printed}\n" }
     expect read_file_bytes("again") == read_file_bytes("out")
   })
@@ -487,7 +575,7 @@ test "a signal at any moment leaves the old output or the whole new one, and no 
     if process.stdout().is_empty() {
       expect read_file("out") == "an earlier result"
     } else {
-      expect read_file("out") == upside_down and process.stdout() == "--pitch 0 --roll 180\n"
+      expect read_file("out") == upside_down(180) and process.stdout() == "--pitch 0 --roll 180\n"
     }
   })
 }

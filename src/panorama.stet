@@ -168,9 +168,10 @@ pub fn level(take file: List<u8>, request: Request) -> Leveled {
     :marks(marks, max_miss) => correction_for(Sphere { height: header.height }, marks, max_miss)
   }
 
+  // A zero correction gives the file back byte for byte, so it gets no note.
   if applied.is_zero() { return Leveled { file, applied, misses, warning } }
 
-  var output = copy file[..header.size]
+  var output = ppm.with_comment(file[..header.size], "leveled {applied.as_options()}")
   ppm.write_raster(edit output, header, applied.apply(source))
   proof ppm.header_is_kept(file, header, output)
   Leveled { file: output, applied, misses, warning }

@@ -24,5 +24,44 @@ test "however its lines end, a P6 keeps its colors or is refused for CRLF" (draw
     return
   }
 
-  expect leveled.file == concat([header, right, left]) and not is_in_doubt
+  line_break = if line_end.ends_with("\n") { "" } else { "\n" }
+  noted = "P6{line_end}{line_break}# leveled --pitch 0 --roll 180\n2 1{line_end}{maxval}{line_end}"
+  expect leveled.file == concat([noted, right, left]) and not is_in_doubt
+}
+
+// What may come before the width.
+table Blank | bytes: Str {
+  lf        | "\n"
+  cr        | "\r"
+  space     | " "
+  form_feed | "\x0c"
+  empty     | "#\n"
+  numbers   | "# 8 4 255\r"
+  note      | "# leveled --pitch 14 --roll -9\n"
+}
+
+test "whatever comes before the width, each leveling adds its note and nothing else" (
+  blanks: List<Blank>,
+  first: Correction,
+  second: Correction,
+) {
+  (magic, rest, raster) = each(
+    ("P6", "04 2\r255\r", "\n #abc12 3456789\r\n# leve"),
+    ("P3", "4#a\n2 9#b\n", "1 2 3\n4 5 6\n7 8 9\n0 0 0\n9 9 9\n3 1 4\n1 5 9\n2 6 5\n"),
+  )
+  var start = magic + blanks.map(blank => blank.bytes).join("")
+  var file = concat([start, rest, raster])
+  var picture = ppm.read_raster(ppm.read_header(file), raster)
+  for asked in [first, second] {
+    if asked.pitch != 0 or asked.roll != 0 {
+      if not start.ends_with("\n") { start.add("\n") }
+      start.add("# leveled {asked.as_options()}\n")
+      picture = asked.apply(picture)
+    }
+
+    file = level(file, :angles(asked)).file
+    header = ppm.read_header(file)
+    expect file[..header.size] == concat([start, rest])
+    expect ppm.read_raster(header, file[header.size..]) == picture
+  }
 }

@@ -3,6 +3,13 @@
 # built program, $PROGRAM, saves. It starts in an empty folder.
 set -eu
 
+# Takes a file's name and its header's comments, and sets `start` to where its pixels start.
+paint_black() {
+  printf 'P6\n%b%d %d\n255\n' "$2" $width $((width / 2)) > $1
+  start=$(wc -c < $1)
+  head -c $((width * width / 2 * 3)) /dev/zero >> $1
+}
+
 # Takes a column and a row, and a channel.
 paint() {
   printf '\377' | dd of=in.ppm bs=1 seek=$((start + ($2 * width + $1) * 3 + $3)) conv=notrunc 2> err
@@ -11,13 +18,13 @@ paint() {
 # Takes the height, and each dot's column and row.
 check() {
   width=$(($1 * 2))
-  printf 'P6\n%d %d\n255\n' $width $1 > black.ppm
-  start=$(wc -c < black.ppm)
-  head -c $((width * $1 * 3)) /dev/zero >> black.ppm
-  cp black.ppm in.ppm
+  paint_black in.ppm ''
   paint $2 $3 0
   paint $4 $5 1
   "$PROGRAM" in.ppm out.ppm --horizon $2,$3 $4,$5 > printed
+
+  # The output's header is longer by its note.
+  paint_black black.ppm "# leveled $(cat printed)\n"
 
   # cmp lists each lit byte's position, from 1, and its value in octal.
   cmp -l out.ppm black.ppm | awk -v start=$start -v width=$width -v height=$1 '

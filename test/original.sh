@@ -4,7 +4,7 @@
 set -eu
 
 printf 'P6\n4 2\n255\naaabbbcccdddeeefffggghhh' > original.ppm
-printf 'P6\n4 2\n255\nhhhgggfffeeedddcccbbbaaa' > upside-down.ppm
+printf 'P6\n# leveled --pitch 0 --roll 180\n4 2\n255\nhhhgggfffeeedddcccbbbaaa' > upside-down.ppm
 cp original.ppm in.ppm
 ln -s in.ppm symbolic.ppm
 ln in.ppm hard.ppm

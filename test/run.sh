@@ -3,7 +3,7 @@
 set -eu
 
 printf 'P6\n4 2\n255\naaabbbcccdddeeefffggghhh' > in.ppm
-printf 'P6\n4 2\n255\nhhhgggfffeeedddcccbbbaaa' > upside-down.ppm
+printf 'P6\n# leveled --pitch 0 --roll 180\n4 2\n255\nhhhgggfffeeedddcccbbbaaa' > upside-down.ppm
 
 test "$("$PROGRAM" in.ppm out.ppm --roll 180)" = "--pitch 0 --roll 180"
 cmp out.ppm upside-down.ppm
