@@ -13,7 +13,12 @@ pub data Correction { pitch: Degrees, roll: Degrees }
 
 // The options that ask for this correction. They have every digit, so they repeat it exactly.
 pub fn Correction.as_options(self) -> Text {
-  "--pitch {@pitch.without_exponent()} --roll {@roll.without_exponent()}"
+  claim every byte in result.bytes { byte is not '\n' | '\r' }
+
+  (pitch, roll) = (@pitch.without_exponent(), @roll.without_exponent())
+  prove every byte in pitch.bytes { byte is not '\n' | '\r' }
+  prove every byte in roll.bytes { byte is not '\n' | '\r' }
+  "--pitch {pitch} --roll {roll}"
 }
 
 pub fn Correction.is_zero(self) -> Bool { @pitch == 0 and @roll == 0 }

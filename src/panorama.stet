@@ -131,25 +131,33 @@ pub fn level(take file: List<u8>, request: Request) -> Leveled {
     }
   }
 
-  // The output has the input's header, and so its size. A raw one has just that many pixels.
+  // In either encoding, the output is a whole picture of the input's size, and can be leveled
+  // again.
   claim if succeeds and ppm.read_header(old file) returns given {
-    result.file.starts_with((old file)[..given.size])
-      and if given.encoding is :raw and (result.applied.pitch != 0 or result.applied.roll != 0) {
+    written = ppm.read_header(result.file)
+    written == ppm.Header { ..given, size: written.size }
+      and can_be_leveled(result.file, written, request)
+  }
+
+  // Its header is the input's, with a note of the correction that's reported. A raw one has nothing
+  // else but its pixels.
+  claim if succeeds and (result.applied.pitch != 0 or result.applied.roll != 0) {
+    given = ppm.read_header(old file)
+    written = ppm.read_header(result.file)
+    note = "leveled ".bytes + result.applied.as_options().bytes
+    result.file[..written.size] == format.commented_header(old file, given, note)
+      and if given.encoding is :raw {
         result.file.size
-          == given.size + given.width * given.height * ppm.raw_pixel_size(given.maxval)
+          == written.size + given.width * given.height * ppm.raw_pixel_size(given.maxval)
       }
   }
 
-  // In either encoding, the output is a whole picture of the input's size.
-  claim if succeeds and ppm.read_header(old file) returns given {
-    format.has_header(result.file, given) and format.is_whole(given, result.file[given.size..])
-  }
-
-  // Its pixels are the input's, turned by the correction that's reported.
+  // Its pixels are the input's, turned by that correction.
   claim if succeeds and (result.applied.pitch != 0 or result.applied.roll != 0) {
     given = ppm.read_header(old file)
+    written = ppm.read_header(result.file)
     source = ppm.read_raster(given, (old file)[given.size..])
-    format.has_pixels(given, result.file[given.size..], result.applied.apply(source).pixels)
+    format.has_pixels(written, result.file[written.size..], result.applied.apply(source).pixels)
   }
 
   header = ppm.read_header(file)
@@ -171,9 +179,10 @@ pub fn level(take file: List<u8>, request: Request) -> Leveled {
   // A zero correction gives the file back byte for byte, so it gets no note.
   if applied.is_zero() { return Leveled { file, applied, misses, warning } }
 
-  var output = ppm.with_comment(file[..header.size], "leveled {applied.as_options()}")
+  var output = ppm.commented_header(file, header, "leveled {applied.as_options()}")
+  spec noted = output
   ppm.write_raster(edit output, header, applied.apply(source))
-  proof ppm.header_is_kept(file, header, output)
+  proof ppm.header_is_kept(noted, ppm.Header { ..header, size: noted.size }, output)
   Leveled { file: output, applied, misses, warning }
 }
 

@@ -127,13 +127,20 @@ pub fn read_header(file: [u8]) -> Header {
   Header { encoding, width, height, maxval, size: at + 1, ends_in_cr: last == '\r' }
 }
 
-// Returns a header's bytes with one more comment, on a line of its own right before the width.
-pub fn with_comment(header: [u8], comment: Str) -> List<u8> {
-  require header.size >= 2
+// Returns the file's header with one more comment, on a line of its own right before the width.
+pub fn commented_header(file: [u8], header: Header, comment: Str) -> List<u8> {
+  proved require format.has_header(file, header)
+  proved require every byte in comment.bytes { byte is not '\n' | '\r' }
+  claim result == format.commented_header(file, header, comment)
+  claim format.has_header(result, Header { ..header, size: result.size })
 
-  width_start = skip_blanks(header, 2)
-  line_break = if header[width_start - 1] == '\n' { "" } else { "\n" }
-  concat([header[..width_start], "{line_break}# {comment}\n", header[width_start..]])
+  width_start = skip_blanks(file, 2)
+  line_break = if file[width_start - 1] == '\n' { "" } else { "\n" }
+  commented =
+    concat([file[..width_start], "{line_break}# {comment}\n", file[width_start..header.size]])
+
+  proof comment_is_skipped(file, header, comment, commented)
+  commented
 }
 
 // Reads the picture from `raster`, which is all of the file that follows the header.

@@ -32,7 +32,7 @@ test "a new comment starts a line, right before the width's first digit" {
     ("P6#1\r4 2 255 ", "P6#1\r\n# new\n4 2 255 "),
     ("P6\n\t4 2 255 ", "P6\n\t\n# new\n4 2 255 "),
   )
-  expect with_comment(header, "new") == commented.bytes
+  expect commented_header(header, read_header(header), "new") == commented.bytes
 }
 
 test "samples that look like whitespace or a comment are samples" {

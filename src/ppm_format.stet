@@ -62,6 +62,19 @@ pub spec fn has_header(file: [u8], header: Header) -> Bool {
     and header.ends_in_cr == (file[last] == '\r')
 }
 
+// The file's header, with one more comment line right before the first digit of its width.
+pub spec fn commented_header(file: [u8], header: Header, comment: [u8]) -> [u8] {
+  require has_header(file, header)
+
+  width_start = blanks_end(file, 2)
+  before = file[..width_start]
+  (if before.last() == '\n' { before } else { before + ['\n'] })
+    + ['#', ' ']
+    + comment
+    + ['\n']
+    + file[width_start..header.size]
+}
+
 // Where the first `count` numbers end.
 pub spec fn numbers_end(text: [u8], count: Int) -> Int {
   decreases count

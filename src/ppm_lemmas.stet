@@ -121,3 +121,84 @@ pub proof fn header_is_kept(file: [u8], header: Header, output: [u8]) {
   same_number(file, output, header.size, width_end)
   same_number(file, output, header.size, format.number_end(file, width_end))
 }
+
+// A new line in the blanks before `end` is blank too, if it's a comment.
+proof fn longer_blanks(a: [u8], b: [u8], end: Int, at: Int) {
+  require start_alike(a, b, end), 0 <= at <= end < a.size, format.blanks_end(a, at) == end
+  decreases end - at
+  claim format.blanks_end(b, at) == format.blanks_end(b, end)
+
+  if at < end {
+    longer_blanks(a, b, end, if a[at] == '#' { format.line_end(a, at + 1) } else { at + 1 })
+  }
+}
+
+// The bytes of `a` from `from` up to `to` are in `b` too, but `shift` later.
+spec fn is_moved(a: [u8], b: [u8], from: Int, to: Int, shift: Int) -> Bool {
+  0 <= from <= to <= a.size
+    and 0 <= shift <= b.size - to
+    and every at in from..to { b[at + shift] == a[at] }
+}
+
+proof fn moved_line(a: [u8], b: [u8], at: Int, to: Int, shift: Int) {
+  require is_moved(a, b, at, to, shift), format.line_end(a, at) < to
+  decreases to - at
+  claim format.line_end(b, at + shift) == format.line_end(a, at) + shift
+
+  if a[at] is not '\n' | '\r' { moved_line(a, b, at + 1, to, shift) }
+}
+
+proof fn moved_blanks(a: [u8], b: [u8], at: Int, to: Int, shift: Int) {
+  require is_moved(a, b, at, to, shift), format.blanks_end(a, at) < to
+  decreases to - at
+  claim format.blanks_end(b, at + shift) == format.blanks_end(a, at) + shift
+
+  if a[at] == '#' {
+    moved_line(a, b, at + 1, to, shift)
+    moved_blanks(a, b, format.line_end(a, at + 1), to, shift)
+  } else if format.is_space(a[at]) {
+    moved_blanks(a, b, at + 1, to, shift)
+  }
+}
+
+proof fn moved_number(a: [u8], b: [u8], at: Int, to: Int, shift: Int) {
+  require is_moved(a, b, at, to, shift), format.number_end(a, at) < to
+  claim format.number_end(b, at + shift) == format.number_end(a, at) + shift
+  claim format.number_at(b, at + shift) == format.number_at(a, at)
+
+  moved_blanks(a, b, at, to, shift)
+  (start, end) = (format.blanks_end(a, at), format.number_end(a, at))
+  prove every i in start + shift..end + shift { b[i] == a[i - shift] }
+  skip_is(b, start + shift, digits, end + shift)
+  prove b[start + shift..end + shift] == a[start..end]
+}
+
+// A header reads the same with one more comment before its width, but for its size.
+proof fn comment_is_skipped(file: [u8], header: Header, comment: [u8], commented: [u8]) {
+  require format.has_header(file, header), every byte in comment { byte is not '\n' | '\r' }
+  require commented == format.commented_header(file, header, comment), commented.size <= 1 << 56
+  claim format.has_header(commented, Header { ..header, size: commented.size })
+
+  width_start = format.blanks_end(file, 2)
+  width_end = format.number_end(file, 2)
+  height_end = format.number_end(file, width_end)
+  maxval_end = format.number_end(file, height_end)
+  shift = commented.size - header.size
+  hash = width_start + shift - comment.size - 3
+
+  // The blanks before the width now run on through the comment.
+  longer_blanks(file, commented, width_start, 2)
+  prove format.line_end(commented, hash + 1) == width_start + shift - 1
+  prove format.blanks_end(commented, hash) == format.blanks_end(commented, width_start + shift)
+  prove format.blanks_end(commented, 2) == format.blanks_end(commented, width_start + shift)
+
+  // The rest has only moved.
+  prove is_moved(file, commented, width_start, header.size, shift)
+  prove format.blanks_end(file, width_start) == width_start
+  moved_number(file, commented, width_start, header.size, shift)
+  moved_number(file, commented, width_end, header.size, shift)
+  moved_number(file, commented, height_end, header.size, shift)
+  if file[maxval_end] == '#' {
+    moved_line(file, commented, maxval_end + 1, header.size, shift)
+  }
+}
