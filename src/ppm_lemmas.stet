@@ -119,7 +119,7 @@ pub proof fn header_is_kept(file: [u8], header: Header, output: [u8]) {
   width_end = format.number_end(file, 2)
   same_number(file, output, header.size, 2)
   same_number(file, output, header.size, width_end)
-  same_number(file, output, header.size, format.number_end(file, width_end))
+  same_number(file, output, header.size, format.number_end(file, width_end))  // the maximum value
 }
 
 // A new line in the blanks before `end` is blank too, if it's a comment.
@@ -154,7 +154,6 @@ proof fn moved_blanks(a: [u8], b: [u8], at: Int, to: Int, shift: Int) {
   claim format.blanks_end(b, at + shift) == format.blanks_end(a, at) + shift
 
   if a[at] == '#' {
-    moved_line(a, b, at + 1, to, shift)
     moved_blanks(a, b, format.line_end(a, at + 1), to, shift)
   } else if format.is_space(a[at]) {
     moved_blanks(a, b, at + 1, to, shift)
@@ -167,10 +166,6 @@ proof fn moved_number(a: [u8], b: [u8], at: Int, to: Int, shift: Int) {
   claim format.number_at(b, at + shift) == format.number_at(a, at)
 
   moved_blanks(a, b, at, to, shift)
-  (start, end) = (format.blanks_end(a, at), format.number_end(a, at))
-  prove every i in start + shift..end + shift { b[i] == a[i - shift] }
-  skip_is(b, start + shift, digits, end + shift)
-  prove b[start + shift..end + shift] == a[start..end]
 }
 
 // A header reads the same with one more comment before its width, but for its size.
