@@ -24,6 +24,29 @@ It prints the correction that it applied, in the form `--pitch 14 --roll -9`, re
     correction=$(./level tilted.ppm level.ppm --horizon 300,213 520,235)
     for shot in shot-*.ppm; do ./level "$shot" "level-$shot" $correction; done
 
+### Reading a correction back
+A leveled picture carries its correction, as a comment line in its header, right before the width:
+
+    P6
+    # leveled --pitch 14 --roll -9
+    1024 512
+    255
+
+This prints a picture's notes, or nothing if it has none, and gives one to a shot that you missed:
+
+    $ notes() { LC_ALL=C sed -n '/^[0-9]/q; s/^# leveled //p' "$1"; }
+    $ notes level.ppm
+    --pitch 14 --roll -9
+    $ ./level missed.ppm level-missed.ppm $(notes level.ppm)
+
+A note doesn't stop you from leveling a picture again, and it then has two, oldest first. Give those
+one at a time, since only the last `--pitch` and `--roll` of a command count:
+
+    ./level missed.ppm - $(notes twice.ppm | sed -n 1p) |
+        ./level - level-missed.ppm $(notes twice.ppm | sed -n 2p)
+
+A zero correction gives your file back byte for byte, so it adds no note.
+
 ### Leveling a room
 With no horizon in sight, mark edges that are really vertical, such as door frames and the corners of
 walls. Give both ends of each, in either order. It takes at least two edges, and they work best if
@@ -115,10 +138,13 @@ of memory.
 - A P6 is never accepted if its header's last byte is the CR of a CR LF, and there are enough bytes
   for all its pixels after the LF. Which message it gets is only tested.
 - With a zero correction, the result is the input, byte for byte.
-- The result is a good PPM with the input's header, and has exactly that many pixels, in a P3 as in
-  a P6.
-- With any other correction, each pixel of the result is the input's blend at the point that the
-  reported correction maps it back to. That this mapping is the right rotation is only tested.
+- With any other correction, the result's header is the input's with one note, right before the width,
+  after an LF that's added only if there's none. The note has the reported correction, in the very
+  text that's printed. That this text spells the angles rightly is only tested.
+- Each pixel of such a result is the input's blend at the point that the reported correction maps it
+  back to. That this mapping is the right rotation is only tested.
+- The result is a good PPM with the input's encoding, width, height and maximum value, and has exactly
+  that many pixels, in a P3 as in a P6. So it's a picture that can be leveled again.
 - The reported correction is the angles that you gave, one that passed the check below for two points
   alone, or the fit of your other marks. That no other correction fits better is only tested.
 - What's handed over to be saved is that result, for the input and the options that were given. The
@@ -148,8 +174,10 @@ of memory.
 - That dots painted at the marks show up on the output's middle row, at 30, 31, 2047 and 4096 rows.
 - That a P6 keeps its colors or is refused, whether its lines end in LF, CR or CR LF.
 - The command line, the messages and the exit codes, and that a lost report doesn't fail the run.
-- That the saved file holds the result, that the printed correction stays out of it unless you send
+- That the saved file holds the result, that the printed correction isn't added to it unless you send
   standard error there too, and that this correction gives the same picture again.
+- That the notes of a picture that's leveled once or twice can be read back as shown above, and give
+  the same picture again.
 - That the input is recognized under another name or behind a redirection, on Linux, and is left
   alone. NOTES.md lists the cases that the program can't see.
 - That a crash, a full disk or a second run at the same time never leaves the output half-written,
