@@ -116,57 +116,61 @@ hidden file beside the output, whose name ends in `.saving~`. Saving that output
   usage error sent there by `2>>` are beyond that.
 
 ## What's proved
-`src/ppm_format.stet` says what a good PPM file is, without using the reader or the writer. The
-proofs about results cover runs that don't stop at one of the checks in the next section, or run out
-of memory.
+These hold unless a run stops at one of the checks in the next section, or runs out of memory. They
+share two gaps, which are only tested:
+- **The geometry:** that the rotation, the blend, the fit and the misses are worked out rightly, and so
+  that the horizon really comes out level, with the sky on top.
+- **The command around it:** reading your options, marks and file, going on to save a picture that's
+  accepted, writing it, printing the report, and how angles and messages are spelled.
 
-- Every source pixel that's read is inside the picture. Columns wrap, and rows are clamped. Which
-  four pixels are blended, and how, is only tested.
-- A picture is accepted exactly when it's a good PPM that's twice as wide as high, any marks are
-  usable, and no miss is above `--max-miss`. Usable marks are inside it, and have a horizon that misses
-  the poles. Two points alone are neither the same nor opposite. In other marks, no edge's ends are,
-  and the fit's firmness is at least a billionth. The geometry that judges the marks is only tested,
-  and so is which refusal comes first.
-- Reordering the marks, or swapping an edge's ends, changes neither whether they're accepted, nor the
-  result, nor the reported correction. Turning the options into marks is only tested.
-- Fitted marks each get one miss, measured under the correction that was fitted, whether that's then
-  applied or refused. Those are the misses that are handed over to be printed, and no picture is saved
-  with one above `--max-miss`. Two points alone get none. The measuring itself, and the report's
-  spelling and order, are only tested.
-- A picture with a good header is refused for its shape exactly when its width isn't twice its
-  height, and the refusal holds both numbers.
-- A P6 is never accepted if its header's last byte is the CR of a CR LF, and there are enough bytes
-  for all its pixels after the LF. Which message it gets is only tested.
-- With a zero correction, the result is the input, byte for byte.
-- With any other correction, the result's header is the input's with one note, right before the width,
-  after an LF that's added only if there's none. The note has the reported correction, in the very
-  text that's printed. That this text spells the angles rightly is only tested.
-- Each pixel of such a result is the input's blend at the point that the reported correction maps it
-  back to. That this mapping is the right rotation is only tested.
-- The result is a good PPM with the input's encoding, width, height and maximum value, and has exactly
-  that many pixels, in a P3 as in a P6. So it's a picture that can be leveled again.
-- The reported correction is the angles that you gave, one that passed the check below for two points
-  alone, or the fit of your other marks. That no other correction fits better is only tested.
-- What's handed over to be saved is that result, for the input and the options that were given. The
-  correction that's printed is the reported one, and a run that levels a picture and exits with 0 has
-  done both. Writing the bytes and spelling the angles are only tested.
-- Nothing is saved until the output, standard output and standard error have each been compared with
-  the input and found to differ, and no other code changes a file. The comparison is only tested.
+What's accepted:
+- A picture is accepted exactly when it's a good PPM, it's twice as wide as high, any marks are
+  usable, and no miss is above `--max-miss`. `src/ppm_format.stet` says what a good PPM is.
+- Marks are usable if they're inside the picture, settle the horizon, and don't put it through the
+  poles. Two points alone, or an edge's two ends, can't be the same or opposite. NOTES.md gives the
+  tolerances, and which refusal comes first. That order is only tested.
+- A picture with a good header is refused for its shape exactly when its width isn't twice its height.
+  The refusal carries that width and height.
+- A P6 is never accepted if its header ends in CR LF and all its pixels follow that.
+
+The correction:
+- The correction that's printed is the one that was applied. It's the angles that you gave, one that
+  passed the half-pixel check below for two points alone, or the fit of your other marks.
+- Reordering the marks, or swapping an edge's ends, never changes the picture, the correction, or
+  whether they're accepted.
+- Each mark gets one miss, measured under the fitted correction, and no picture is saved with a miss
+  above `--max-miss`. Two points alone get no misses, so they always pass.
+
+The leveled picture:
+- It's a good PPM with the input's encoding, width, height and maximum value, so it can be leveled again.
+- With a zero correction, it's the input, byte for byte.
+- With any other, its header is the input's plus one note, on a line of its own right before the width.
+  The note has the correction just as it's printed.
+- Each of its pixels is then the input's blend at the point that the correction maps it back to. The
+  note changes none of them.
+- Every source pixel that's read is inside the picture. Columns wrap, and rows are clamped.
+
+The run:
+- Only the leveled picture is sent to be saved, and only to the output that you named. A run that
+  levels a picture and exits with 0 has made that save and printed the correction.
+- Nothing is saved until the output, standard output and standard error have each been checked not to
+  be the input. That this check recognizes your original is only tested, and the limits above say what
+  it can't see.
 - No input makes the program's own code index out of range or overflow.
 
 ## What's checked at run time
-- The half-pixel rule isn't proved, because of the trigonometry. Each correction from two points
-  alone is checked instead: both marks have to land within half a pixel of the middle row, and the mapping that
-  makes the picture has to lead from that row back to within half a pixel of each. The program would
-  stop if they didn't, or if an angle or a position that it worked out wasn't finite.
+- That two points alone land within half a pixel of the middle row isn't proved, because of the
+  trigonometry. It's checked on every such run instead, by the same mapping that makes the picture.
+  The program would stop if they didn't, or if an angle or a position that it worked out wasn't finite.
 - The limits in `package.stet` deny changes to any file but the output.
 
 ## What's only tested
 - The geometry, against a separate slow model at heights up to 65536, and the blending, against one
   on small pictures.
 - That no correction, near or far, fits the marks better, and that each miss is right to the nearest
-  hundredth, against a slow model of the errors at heights up to 65536. The firmness is checked
-  against that model too, and on both sides of the limits for a warning and a refusal.
+  hundredth, against a slow model of the errors at heights up to 65536. How firmly the marks
+  settle the horizon is checked against that model too, and on both sides of the limits for a warning
+  and a refusal.
 - That the half-pixel check passes at those heights, even for marks that nearly coincide, and that it
   fails for a mark that's just over half a pixel off.
 - Which marks are refused for a horizon through the poles, on both sides of a millionth of a pixel
