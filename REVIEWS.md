@@ -49,3 +49,50 @@ The owner has accepted these, and they're still as described:
   look like whitespace, and in one with a CR LF header that's one byte short. A P3 that's cut inside
   its last number gets the wrong blue there.
 - At 256x128, 18 of 32 one-pixel dots in row 3 vanished with `--pitch 45`.
+
+## 2027-01-07, a second review, at 0c9da30
+One minor bug was found, in cleaning up after a killed run. No picture came out wrong for its marks
+or angles.
+
+### What was tried, on the built program
+- A drawn scene with a known tilt, leveled and compared with the level scene: an odd height, a 586 MB
+  P3, and a 16-bit 27002x13501 P6 of 2.2 GB, by file and by pipe (22 s, 6.4 GB). One core gives the
+  same bytes as four. Half and whole turns move 16-bit pixels exactly.
+- 1,950 rooms marked on whole pixels: tilts of up to 85 degrees, edges across the seam, and a typo in
+  one end of an edge.
+- Some 60 ways to name the input or output, such as `a.ppm/`, `missing/../a.ppm`, `..` after a link
+  and `/dev/fd/3`. Only the known case of a pipe lost the original. Some 40 spellings of the options.
+- Errors injected into the read, the writes, the syncs and the rename, and low limits on memory and
+  open files. The output was always the old one or the whole new one.
+- Pipes and a sync that stall for 75 s, non-blocking streams, sockets, a terminal, deleted files as
+  streams, and `kill -9` during one save and during several.
+- Not tried: a user who lacks permission for a file, and reading the output with another picture program.
+
+### Bugs
+1. **A hidden file outlasts later saves, if it was left by two runs at once** (minor).
+   - Input: start `level a.ppm b.ppm --roll 5` twice at once, on an 8192x4096 picture. When both are
+     saving, so that there are two `.saving~` files, `kill -9` both. Then run the command again.
+   - Right answer: no hidden file is left. README.md says of one that `kill -9` leaves, "Saving that
+     output again removes it."
+   - What it did: removed one, and left `.b.ppm.dd9c6da55580071c-2.saving~`, of about 50 MB, even after
+     a further save. That happened in three tries of three. b.ppm itself was whole.
+
+### Gaps for the owner to decide
+Each was seen, and follows from README.md or NOTES.md. The marks are on a 1024x512 picture.
+- **`--max-miss` can pass a typo among three edges too,** though README.md warns only of two marks.
+  `--upright 822,175 925,346 --upright 138,151 159,321 --upright 666,201 644,371 --max-miss 1`, with
+  925 for 825, saves a picture that's 25 degrees off, with no warning. The bad edge has the smallest
+  miss, 0.01. Of 150 such rooms, 3 passed `--max-miss 2`.
+- **The top miss is often a good edge, even with marks all round the picture,** which is README.md's
+  remedy. A typo makes its edge longer, and so it counts for more. With one end 100 columns off, the
+  bad edge was on top in 42 of 150 rooms with six edges of 57 rows, and in none of 150 with eight of 28
+  rows. With eight of 57 rows it always was. `--max-miss 2` refused all of these.
+- **Giving the same marks twice can silence the warning.** `--horizon 300,250 315,252` warns that the
+  horizon may be far off. Given twice, it gets the same correction, four misses of 0.00 and no warning.
+- **An edge that's given as `--horizon` by mistake turns the picture on its side,** with no warning.
+  `--horizon 121,156 119,326` rolls by -89.2, and with 122 for 119, by 89.6.
+- **A P3 loses any comment after the whitespace that follows its maximum value.** In
+  `P3\n2 1\n255\n# (c) Ann\n1 2 3\n4 5 6\n`, `--roll 180` drops the credit without a word, and so it does
+  with `255 # max`. NOTES.md promises only the header's comments, but these look like part of it.
+- **A P3 with CR LF lines loses the LF after its maximum value,** giving `255\r4 5 6\n`. That's a good
+  PPM, but to a script that splits lines at LF, the first pixel is on the header's last line.
