@@ -544,6 +544,18 @@ test "the input is never overwritten" with scenarios {
   })
 }
 
+const not_replaced = "level: out: it has no note from an earlier leveling, so this won't replace it. Remove it, or name another output\n"
+
+test "forgetting the output doesn't cost another original" with scenarios {
+  shot = each("P6\n2 1\n255\nUVWXYZ", "P6\n# leveled on a tripod\n2 1\n255\nUVWXYZ")
+  with_tool(() => {
+    write_file("in", "P6\n2 1\n255\nABCDEF")
+    write_file("out", shot)
+    expect run_command("in out --roll 180") == CommandResult { exit_code: 2, stderr: not_replaced }
+    expect run_command("out - --roll 0").stdout == shot
+  })
+}
+
 test "whatever fails, the output is the old one or the whole new one" with scenarios {
   with_tool(() => {
     write_file("out", "an earlier result")
