@@ -556,6 +556,66 @@ test "forgetting the output doesn't cost another original" with scenarios {
   })
 }
 
+// What a file may have on either side of its width. Only `note` is one, and only if it starts a
+// line.
+table Piece | text: Str {
+  note      | "# leveled --pitch 14 --roll -9\n"
+  lf        | "\n"
+  cr        | "\r"
+  space     | " "
+  comment   | "# shot 12\n"
+  tripod    | "# leveled on a tripod\n"
+  no_pitch  | "# leveled --roll -9\n"
+  no_space  | "# leveled --pitch\n"
+  quoted    | "# # leveled --pitch 14 --roll -9\n"
+}
+
+test "an existing output is replaced exactly when it's empty or has a note" (
+  before: List<Piece>,
+  after: List<Piece>,
+  is_long: Bool,
+) with scenarios {
+  (magic, width) =
+    each(("P6", "2"), ("P3\n", "2 1 255"), ("P6\n", ""), ("P6\n", "x"), ("P5\n", "2"), ("", ""))
+  var start = if is_long { "{magic}#{"-".repeat(9000)}\n" } else { "{magic}" }
+  var is_noted = false
+  for piece in before {
+    if piece is :note and start.ends_with("\n") { is_noted = true }
+    start.add(piece.text)
+  }
+
+  existing = start + width + after.map(piece => piece.text).join("")
+  has_note = is_noted and magic.trim() is "P3" | "P6" and width.starts_with("2")
+  with_tool(() => {
+    write_file("out", existing)
+    ran = run_command("in out --roll 180")
+    if existing.is_empty() or has_note {
+      expect ran.exit_code == 0 and read_file("out") == upside_down(180)
+    } else {
+      expect read_file("out") == existing
+      expect ran == CommandResult { exit_code: 2, stderr: not_replaced }
+    }
+  })
+}
+
+test "a file without a note is kept, whatever is asked, and whenever it appears" with scenarios {
+  options = each("--roll 180", "--pitch 0", "--horizon 0,0 1,0", "--horizon 0,0 1,0 --point 2,1")
+  is_late = each(false, true)
+  with_tool(() => {
+    if not is_late { write_file("out", "my diary") }
+    process = start_command("- out {options}")
+    wait(1s)
+    write_file("out", "my diary")
+    if is_late {
+      process.type_text(small)
+      process.close_input()
+    }
+
+    expect process.wait_for_exit(10s) == 2 and process.stderr() == not_replaced
+    expect read_file("out") == "my diary" and process.stdout().is_empty()
+  })
+}
+
 test "whatever fails, the output is the old one or the whole new one" with scenarios {
   with_tool(() => {
     write_file("out", "an earlier result")
