@@ -1,9 +1,9 @@
 # Notes
 
 ## Open questions about the spec
-- Should a zero correction be noted too? The ticket on notes makes no exception, but rule 2 and
-  SPEC.md promise the file back byte for byte. That rule is kept, so a shot that was level already
-  gets no note, and looks like one that hasn't been done.
+- Should `level a.ppm b.ppm >> b.ppm` be refused if b.ppm has no note? Rule 14 would keep it, but the
+  ticket that added that rule leaves standard output alone "by any name", and here b.ppm is one. So
+  it's replaced.
 
 ## Rules that must always hold
 1. Every source pixel that's read lies inside the picture: columns wrap around the width, and rows
@@ -24,6 +24,7 @@
 12. A note that's added says exactly the correction that was applied.
 13. A note never changes a pixel or the picture's width and height, and the result is still a good PPM
     that I can level again.
+14. A file of mine that isn't empty and has no note is never replaced, as far as the program can see.
 
 ## Other rules
 - The output keeps every byte of the input's header, and so its comments, encoding and maximum value.
@@ -31,7 +32,7 @@
   printed, and an LF. It goes right before the width's first digit, after an added LF if the byte
   before that digit isn't one. It's never wrapped, however long the angles are.
 - A correction is zero if both angles are printed as 0, even from marks. A whole turn isn't zero.
-- An earlier note is a comment like any other, so it stays, and has no effect on the run.
+- An earlier note in the input is a comment like any other, so it stays, and has no effect on the run.
 - Samples are blended as they're stored, with no gamma conversion, since a PPM doesn't reliably say
   which curve it uses.
 - Four pixels are blended everywhere. The source's pixels are much narrower near the poles, so in a
@@ -79,7 +80,13 @@
   taken for the sky. A shot that's upside down needs `--roll`.
 - A correction from marks is rounded to a millionth of a degree before it's applied and printed.
 - The center of the picture never moves sideways, so the panorama keeps its heading.
-- An output file that exists is replaced, unless it's the input.
+- Only a line that follows an LF can be a note, since that's how notes are written. A file with no
+  digit where its width should start has none. What follows that digit doesn't matter, so a damaged
+  picture with a note is replaced.
+- The refusal to replace a file comes after those for writing into the input, and before the input is
+  read. The output is looked at again just before the save, but a file that's put there during the
+  save is replaced.
+- An empty output isn't read, so it's replaced even if it can't be.
 - A run is refused, with exit code 2, if the output, standard output or standard error is the input
   file. If standard error is, there's no message. A terminal or a socket may be both input and output.
 - Four things are beyond rule 7. `cat a.ppm | level - a.ppm` replaces the original, since a pipe

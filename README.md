@@ -85,9 +85,16 @@ misses tell you nothing. Two points alone get no report, and pass any `--max-mis
 `-` stands for standard input or output. When the picture goes to standard output, the correction
 goes to standard error, so keep the two apart: with `2>&1`, it ends up in the picture.
 
+An output file that exists, or that a link leads to, is replaced only if it's empty or has a note, so
+forgetting the output in `./level shot-*.ppm --roll 5` can't cost you a shot that you haven't leveled.
+Having a note means that it starts with P3 or P6, and a line before its width begins
+`# leveled --pitch `. To replace any other file, remove it first. Pipes, devices and standard output
+aren't checked for a note.
+
 The exit code is 1 if the picture or the marks are refused, 2 for a wrong command line or one that
-would write into the input, and 3 if a file can't be read or written or the correction can't be
-printed. A 16384x8192 picture takes about 5 seconds on four cores, and 2 GB of memory.
+would write into the input or replace a file with no note, and 3 if a file can't be read or written or
+the correction can't be printed. A 16384x8192 picture takes about 5 seconds on four cores, and 2 GB of
+memory.
 
 A file that you name is saved whole or not at all. Standard output and pipes are written in order, so
 if a write to one fails, part of the picture may be there already.
@@ -114,6 +121,10 @@ hidden file beside the output, whose name ends in `.saving~`. Saving that output
 - A P3 needn't end in whitespace, so one that's cut off inside its last number is accepted.
 - Your original is protected as far as the program can see it. A pipe from it, the shell's `>` and a
   usage error sent there by `2>>` are beyond that.
+- **A leveled picture isn't protected** from being replaced, even if it's your only copy, since it has a
+  note. **A zero correction's output is,** unless its input had a note, so remove it to run again.
+- A file that standard output goes to isn't protected either, so `./level a.ppm b.ppm >> b.ppm`
+  replaces b.ppm.
 
 ## What's proved
 These hold unless a run stops at one of the checks in the next section, or runs out of memory. They
@@ -156,6 +167,8 @@ The run:
 - Nothing is saved until the output, standard output and standard error have each been checked not to
   be the input. That this check recognizes your original is only tested, and the limits above say what
   it can't see.
+- Nor is anything saved until the output has been found to be standard output, missing, not a regular
+  file, empty, or a file with a note. Recognizing standard output is only tested.
 - No input makes the program's own code index out of range or overflow.
 
 ## What's checked at run time
@@ -184,5 +197,7 @@ The run:
   the same picture again.
 - That the input is recognized under another name or behind a redirection, on Linux, and is left
   alone. NOTES.md lists the cases that the program can't see.
+- That an empty file or an earlier result does get replaced, and that a file with no note is kept even
+  if it appears while the picture is being read.
 - That a crash, a full disk or a second run at the same time never leaves the output half-written,
   and that a signal such as Ctrl-C leaves no hidden file either.

@@ -100,6 +100,13 @@ fn is_standard_output(output: cli.FileOrDash) -> Bool {
   output.text() is "/dev/stdout" | "/dev/fd/1" or io.is_same_file(path, standard_output)
 }
 
+fn refuse_to_replace(output: cli.FileOrDash) -> u8 {
+  io.report(
+    bad_usage,
+    "level: {output}: it has no note from an earlier leveling, so this won't replace it. Remove it, or name another output",
+  )
+}
+
 fn print_correction(applied: Correction, picture_is_printed: Bool) {
   spec expected = applied.as_options().bytes + ['\n']
   claim before Stderr.write(text) { text == expected }
@@ -176,6 +183,14 @@ fn run(options: Options) -> u8 {
     }
   }
 
+  // Nor until the output, unless it's standard output, has been found not to be another original.
+  claim before save(target, _) {
+    if target is some(path) {
+      last is_standard_output(options.output) returned true
+        or last original.is_at(path) returned false
+    }
+  }
+
   (input, output) = (options.input.path(), options.output.path())
   source = original.find(input)
 
@@ -190,13 +205,18 @@ fn run(options: Options) -> u8 {
     return io.report(bad_usage, "level: printing the correction would overwrite the input")
   }
 
+  picture_is_printed = is_standard_output(options.output)
+  output_file = if picture_is_printed { none } else { output }
+  if output_file is some(path) and original.is_at(path) { return refuse_to_replace(options.output) }
+
   file = io.reader_or_stdin(input).read_all()
   leveled = panorama.level(file, options.request()) catch e {
     if e is report.OverLimit(over) { print_report(over.misses) }
     return io.report(bad_input, "level: {options.input}: {e}")
   }
 
-  picture_is_printed = is_standard_output(options.output)
+  // Reading and leveling take a while, so a file may have been put there since.
+  if output_file is some(path) and original.is_at(path) { return refuse_to_replace(options.output) }
   save(output, leveled.file)
 
   print_report(leveled.misses)

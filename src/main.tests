@@ -1,4 +1,5 @@
 // These tests run the real main on a simulated machine.
+import file_details
 import server/scenarios {
   CommandResult, check_all_or_nothing, check_concurrent, read_file, read_file_bytes, run_command,
   write_file, main_host, set_disk_fault, start_command, wait,
@@ -8,6 +9,8 @@ import unix { SignalKind }
 import ./ppm
 
 const small = "P6\n# a note\n4 2\n255\naaabbbcccdddeeefffggghhh"
+
+const earlier_result = "P6\n# shot 12\n# leveled --pitch 14 --roll -9\n2 1\n255\nUVWXYZ"
 
 fn upside_down(roll: Int) -> Text {
   "P6\n# a note\n# leveled --pitch 0 --roll {roll}\n4 2\n255\nhhhgggfffeeedddcccbbbaaa"
@@ -419,13 +422,13 @@ test "a miss above --max-miss gives the report and a refusal, and saves nothing"
   limit = each("1", "0", "1.62", "1.6299")
   output = each("out", "-")
   with_letters(() => {
-    write_file("out", "an earlier result")
+    write_file("out", earlier_result)
     expect run_command("in {output} {five_points} --max-miss {limit}") == CommandResult {
       exit_code: 1,
       stderr: "{five_points_report}level: in: a mark misses by more than --max-miss {limit} allows\n",
     }
 
-    expect read_file("out") == "an earlier result"
+    expect read_file("out") == earlier_result
   })
 }
 
@@ -556,6 +559,41 @@ test "forgetting the output doesn't cost another original" with scenarios {
   })
 }
 
+test "an earlier result is replaced, unless it's a zero correction's copy" with scenarios {
+  with_tool(() => {
+    write_file("out", earlier_result)
+    for _ in 0..2 {
+      expect run_command("in out --roll 180") == CommandResult { stdout: "--pitch 0 --roll 180\n" }
+      expect read_file("out") == upside_down(180)
+    }
+
+    expect run_command("in out --roll 0").exit_code == 0
+    expect run_command("in out --roll 0") == CommandResult { exit_code: 2, stderr: not_replaced }
+  })
+}
+
+test "a refusal to replace comes before any complaint about the picture" with scenarios {
+  arguments = each("gone out --roll 1", "short out --roll 1", "in out --horizon 1,1 1,1")
+  with_tool(() => {
+    write_file("short", "P6 4 2 255\nabc")
+    write_file("out", small)
+    expect run_command(arguments) == CommandResult { exit_code: 2, stderr: not_replaced }
+  })
+}
+
+test "an output that can't be read is left alone" with scenarios {
+  with_tool(() => {
+    write_file("out", earlier_result)
+    main_host().edit_disk(disk => {
+      with Fs, Disk, FileInfo, FileControl = edit disk { file_details.chmod("out", 0o200) }
+    })
+
+    expect run_command("in out --roll 180")
+      == CommandResult { exit_code: 3, stderr: "level: \"out\": access is denied\n" }
+    expect read_file("out") == earlier_result
+  })
+}
+
 // What a file may have on either side of its width. Only `note` is one, and only if it starts a
 // line.
 table Piece | text: Str {
@@ -618,7 +656,7 @@ test "a file without a note is kept, whatever is asked, and whenever it appears"
 
 test "whatever fails, the output is the old one or the whole new one" with scenarios {
   with_tool(() => {
-    write_file("out", "an earlier result")
+    write_file("out", earlier_result)
     check_all_or_nothing("in out --roll 180")
   })
 }
@@ -635,7 +673,7 @@ test "a signal at any moment leaves the old output or the whole new one, and no 
 ) with scenarios {
   signal: SignalKind = each(:int, :term, :hup, :quit, :xcpu)
   with_tool(() => {
-    write_file("out", "an earlier result")
+    write_file("out", earlier_result)
     set_disk_fault(:slow(1s), optional: true)
     process = start_command("in out --roll 180")
     wait(100ms * delay)
@@ -645,7 +683,7 @@ test "a signal at any moment leaves the old output or the whole new one, and no 
     expect process.wait_for_exit(10s) == if has_ended { 0 } else { Int(signal.exit_code()) }
     expect main_host().edit_disk(disk => disk.files.keys().sorted()) == ["in", "out"]
     if process.stdout().is_empty() {
-      expect read_file("out") == "an earlier result"
+      expect read_file("out") == earlier_result
     } else {
       expect read_file("out") == upside_down(180) and process.stdout() == "--pitch 0 --roll 180\n"
     }

@@ -1,6 +1,9 @@
-// Tells whether a write would change the input, whatever name or stream leads there.
+// Tells whether a write would change the input, whatever name or stream leads there, or replace
+// another original.
 import io
 import system { Stdin }
+import ./ppm
+import ./ppm_format as format
 
 // Describes the file that the input comes from, which is standard input if there's no path.
 pub fn find(input: Path?) -> io.Stat? {
@@ -18,4 +21,35 @@ pub fn is_reached_by(source: io.Stat?, target: Path) -> Bool {
     and input.kind is not :char_device | :socket
     and io.stat(target) is some(written)
     and written.is_same_file(input)
+}
+
+// Whether `path` leads to a regular file that isn't empty and has no note.
+pub fn is_at(path: Path) -> Bool {
+  claim if succeeds and not result {
+    any io.stat(asked) returned found {
+      asked == path
+        and if found is some(existing) and existing.kind is :file and existing.size != 0 {
+          has_note(path) returned true
+        }
+    }
+  }
+
+  existing = io.stat(path) else return false
+  existing.kind is :file and existing.size != 0 and not has_note(path)
+}
+
+// The file may be huge, so this stops reading once it has reached the width.
+fn has_note(path: Path) -> Bool {
+  claim never uses files except [files.read]
+  claim every contents: List<u8> {
+    if succeeds and io.holds(path.display(), contents) { result == format.has_note(contents) }
+  }
+
+  var file = io.reader(path)
+  loop {
+    wanted = 2 * file.buffered().size + 1
+    has_ended = file.fill(wanted) < wanted
+    if ppm.has_note(file.buffered()) is some(answer) { return answer }
+    if has_ended { return false }
+  }
 }

@@ -143,6 +143,31 @@ pub fn commented_header(file: [u8], header: Header, comment: Str) -> List<u8> {
   commented
 }
 
+// Whether a file that starts with these bytes has a note of a correction, on a line before its
+// width. It's none if they end too soon to tell.
+pub fn has_note(start: [u8]) -> Bool? {
+  claim every file: List<u8> {
+    if file.starts_with(start) and result is some(answer) { answer == format.has_note(file) }
+  }
+
+  claim if result is none { not format.has_note(start) }
+
+  if start.size < 2 { return none }
+  if not Encoding.all.any(each => start.starts_with(each.magic)) { return false }
+
+  width_start = skip_blanks(start, 2)
+  first = try start.get(width_start)
+  prove every file: List<u8> {
+    if file.starts_with(start) {
+      format.blanks_end(file, 2) == width_start and file[..width_start] == start[..width_start]
+    }
+  } by {
+    if file.starts_with(start) { same_blanks(start, file, start.size, 2) }
+  }
+
+  digits.has(first) and start[..width_start].contains("\n# leveled --pitch ")
+}
+
 // Reads the picture from `raster`, which is all of the file that follows the header.
 pub fn read_raster(header: Header, raster: [u8]) -> Image {
   claim if succeeds {

@@ -75,6 +75,13 @@ pub spec fn commented_header(file: [u8], header: Header, comment: [u8]) -> [u8] 
     + file[width_start..header.size]
 }
 
+// The file starts with P3 or P6, and a line before its width begins as a note does.
+pub spec fn has_note(file: [u8]) -> Bool {
+  (file.starts_with("P3") or file.starts_with("P6"))
+    and file.get(blanks_end(file, 2)) is some('0'..='9')
+    and file[..blanks_end(file, 2)].contains("\n# leveled --pitch ")
+}
+
 // Where the first `count` numbers end.
 pub spec fn numbers_end(text: [u8], count: Int) -> Int {
   decreases count

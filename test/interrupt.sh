@@ -6,7 +6,7 @@ set -eu
   printf 'P6\n8192 4096\n255\n'
   head -c $((8192 * 4096 * 3)) /dev/zero
 } > in.ppm
-echo 'an earlier result' > earlier.ppm
+printf 'P6\n# leveled --pitch 0 --roll 5\n2 1\n255\nABCDEF' > earlier.ppm
 mkdir saved
 
 # A shell's background jobs ignore Ctrl-C, so that signal can't be tried here.

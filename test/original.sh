@@ -1,6 +1,6 @@
 #!/bin/sh
-# Tries each way that a write by the built program, $PROGRAM, could reach its input. It starts in an
-# empty folder.
+# Tries each way that a write by the built program, $PROGRAM, could reach its input or another
+# original. It starts in an empty folder.
 set -eu
 
 printf 'P6\n4 2\n255\naaabbbcccdddeeefffggghhh' > original.ppm
@@ -47,12 +47,44 @@ code=0
 test "$code" = 2
 cmp both.ppm both-original.ppm
 
-# Any other file may be written, even one with the same contents.
-for run in '- out.ppm < in.ppm' '- out.ppm <> in.ppm' 'in.ppm - 1<> out.ppm' '- - < in.ppm > out.ppm'; do
-  cp original.ppm out.ppm
-  eval "\"\$PROGRAM\" --roll 180 $run" > printed 2> err
-  cmp out.ppm upside-down.ppm
+# Another original isn't replaced, under any name.
+for name in in.ppm symbolic.ppm hard.ppm /dev/fd/3; do
+  why="it has no note from an earlier leveling, so this won't replace it"
+  refused "original.ppm $name 3<> in.ppm" "level: $name: $why. Remove it, or name another output"
 done
+
+# Takes the operands and redirections.
+written() {
+  eval "\"\$PROGRAM\" --roll 180 $1" > printed 2> err
+  cmp out.ppm upside-down.ppm
+}
+
+# An earlier result or an empty file is, and a link to one stays a link.
+ln -s out.ppm link.ppm
+for run in '- out.ppm < in.ppm' '- out.ppm <> in.ppm' 'in.ppm link.ppm'; do
+  "$PROGRAM" in.ppm out.ppm --roll 5 > printed
+  written "$run"
+  : > out.ppm
+  written "$run"
+done
+test -L link.ppm
+written 'in.ppm /dev/fd/3 3> out.ppm'
+
+# Standard output may be any other file, even one with the same contents.
+ln -s /dev/stdout stdout
+for run in '- - < in.ppm > out.ppm' 'in.ppm - 1<> out.ppm' 'in.ppm /dev/stdout 1<> out.ppm' \
+  'in.ppm stdout 1<> out.ppm' 'in.ppm out.ppm 1<> out.ppm'; do
+  cp original.ppm out.ppm
+  written "$run"
+done
+
+# A device or a pipe is written without being read.
+"$PROGRAM" in.ppm /dev/null --roll 180 > printed
+mkfifo pipe
+timeout 20 cat pipe > out.ppm &
+timeout 20 "$PROGRAM" in.ppm pipe --roll 180 > printed
+wait $!
+cmp out.ppm upside-down.ppm
 
 # A device that's both input and output isn't overwritten, so this gets as far as reading it.
 code=0
