@@ -250,6 +250,22 @@ test "a correction has to be given, as numbers" with scenarios {
   })
 }
 
+test "an angle or a limit that's given twice is refused, even with equal values" with scenarios {
+  (options, repeated) = each(
+    ("--pitch 14 --roll -9 --pitch 0", "--pitch"),
+    ("--pitch 14 --roll -9 --pitch 0 --roll 2", "--pitch"),
+    ("--roll 5 --roll=5", "--roll"),
+    ("--horizon 2,1.1 4,1.6 --max-miss 2 --max-miss 2", "--max-miss"),
+    ("--max-miss 1 {five_points} --max-miss 100", "--max-miss"),
+  )
+  output = each("out", "-")
+  with_letters(() => {
+    ran = run_command("in {output} {options}")
+    expect ran.exit_code == 2 and ran.stdout.is_empty() and read_file("out") is none
+    expect ran.stderr.starts_with("level: {repeated} was given twice")
+  })
+}
+
 test "--horizon takes two points, and no angles" with scenarios {
   options = each("1,0", "1 0", "1,0 2,", "1,0 2,0,0", "1,0 nan,0", "1,0 2,0 --pitch 0")
   with_tool(() => {
