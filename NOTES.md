@@ -25,6 +25,7 @@
 13. A note never changes a pixel or the picture's width and height, and the result is still a good PPM
     that I can level again.
 14. A file of mine that isn't empty and has no note is never replaced, as far as the program can see.
+15. No angle or limit that I give is silently ignored.
 
 ## Other rules
 - The output keeps every byte of the input's header, and so its comments, encoding and maximum value.

@@ -40,7 +40,7 @@ This prints a picture's notes, or nothing if it has none, and gives one to a sho
     $ ./level missed.ppm level-missed.ppm $(notes level.ppm)
 
 A note doesn't stop you from leveling a picture again, and it then has two, oldest first. Give those
-one at a time, since only the last `--pitch` and `--roll` of a command count:
+one at a time, since it's a usage error to repeat `--pitch` or `--roll`, even with the same value:
 
     ./level missed.ppm - $(notes twice.ppm | sed -n 1p) |
         ./level - level-missed.ppm $(notes twice.ppm | sed -n 2p)
@@ -65,7 +65,8 @@ edges count for more. You're warned if the marks barely settle it, and they're r
 
 ### Finding a bad mark
 The `miss` lines go to standard error. Each says how many rows its mark is from level, with the worst
-first. `--max-miss ROWS` refuses the marks, and saves nothing, if a printed miss is above ROWS.
+first. `--max-miss ROWS` refuses the marks, and saves nothing, if a printed miss is above ROWS. It
+can only be given once.
 
     $ ./level tilted.ppm level.ppm --point 100,241 --point 300,250 --point 519,367 \
         --point 700,268 --point 900,253 --max-miss 2

@@ -226,6 +226,6 @@ fn run(options: Options) -> u8 {
 }
 
 fn main() -> u8 {
-  options = cli.read<Options>("level") catch e { return cli.report(e) }
+  options = cli.read<Options>("level", reject_repeats: true) catch e { return cli.report(e) }
   run(options) catch e { io.report(io_failure, "level: {e}") }
 }
