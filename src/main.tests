@@ -434,6 +434,29 @@ test "in a pipeline, the report comes first, then the warning, then the correcti
   })
 }
 
+const steep_warning =
+  "level: warning: the marks give a steep tilt, of more than 20 degrees, so check them for a typo\n"
+
+test "a typo that tips the picture far over gets a warning, though it passes --max-miss"
+    with scenarios {
+  (column, is_typo) = each((825, false), (925, true))
+  with_tool(() => {
+    write_file("in", concat(["P6\n1024 512\n255\n", List.filled(1024 * 512 * 3, u8(0))]))
+    ran = run_command(
+      "in out --upright 822,175 {column},346 --upright 138,151 159,321 --upright 666,201 644,371 --max-miss 1"
+    )
+    expect ran.exit_code == 0 and ran.stderr.ends_with(steep_warning) == is_typo
+  })
+}
+
+test "so do two points alone that tip it far over" with scenarios {
+  with_tool(() => {
+    write_file("in", "P6\n8 4\n255\n{"abc".repeat(32)}")
+    expect run_command("in out --horizon 2,2.25 4,1.1")
+      == CommandResult { stdout: "--pitch -2.046375 --roll 36.562774\n", stderr: steep_warning }
+  })
+}
+
 test "a miss above --max-miss gives the report and a refusal, and saves nothing" with scenarios {
   limit = each("1", "0", "1.62", "1.6299")
   output = each("out", "-")
