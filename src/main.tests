@@ -6,6 +6,7 @@ import server/scenarios {
 }
 
 import unix { SignalKind }
+import ./model
 import ./ppm
 
 const small = "P6\n# a note\n4 2\n255\naaabbbcccdddeeefffggghhh"
@@ -454,6 +455,47 @@ test "so do two points alone that tip it far over" with scenarios {
     write_file("in", "P6\n8 4\n255\n{"abc".repeat(32)}")
     expect run_command("in out --horizon 2,2.25 4,1.1")
       == CommandResult { stdout: "--pitch -2.046375 --roll 36.562774\n", stderr: steep_warning }
+  })
+}
+
+test "any marks get that warning exactly when they're used and tilt by over 20 degrees" (
+  first: model.Drawn,
+  second: model.Drawn,
+  others: List<model.Drawn>,
+) with scenarios {
+  marks = model.placed(2, [first, second] + others).map(given => "--{given}").join(" ")
+  limit = each("", "--max-miss 0.3")
+  with_tool(() => {
+    ran = run_command("in out {marks} {limit}")
+    [pitch, roll] = ran.stdout.words().filter_map(word => word.to_float()) else {
+      expect ran.exit_code == 1 and not ran.stderr.contains("steep")
+      return
+    }
+
+    tilt = (pitch.to_radians().cos() * roll.to_radians().cos()).acos().to_degrees()
+    expect ran.stderr.count("steep") == if tilt > 20 { 1 } else { 0 }
+    expect ran.stderr.ends_with(steep_warning) == (tilt > 20)
+
+    // The same angles get no warning when they're given.
+    expect run_command("in again {ran.stdout.trim()}") == CommandResult { stdout: ran.stdout }
+    expect read_file_bytes("again") == read_file_bytes("out")
+  })
+}
+
+test "a tilt of exactly 20 degrees gets no warning, and the least bit more does" with scenarios {
+  (marks, printed, is_steep) = each(
+    ("17.5,10.5 26.5,8.5", "--pitch 20 --roll 0", false),
+    ("17.5,6.5 26.5,8.5", "--pitch -20 --roll 0", false),
+    ("17.5,8.5 26.5,6.5", "--pitch 0 --roll 20", false),
+    ("17.5,8.5 26.5,10.5", "--pitch 0 --roll -20", false),
+    ("17.5,10.50000004 26.5,8.5", "--pitch 20 --roll 0", false),
+    ("17.5,10.5000001 26.5,8.5", "--pitch 20.000001 --roll 0", true),
+    ("17.5,8.5 26.5,10.5000001", "--pitch 0 --roll -20.000001", true),
+    ("17.5,10.5 26.5,8.4999999", "--pitch 20 --roll 0.000001", true),
+  )
+  with_letters(() => {
+    expect run_command("in out --horizon {marks}")
+      == CommandResult { stdout: "{printed}\n", stderr: if is_steep { steep_warning } else { "" } }
   })
 }
 
