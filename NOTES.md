@@ -72,6 +72,9 @@
   decimals and no sign. The report has the largest first, and ties go by the lines' bytes.
 - The report spells a coordinate as the messages do, so `3.50` is `3.5`, `-0` is `0`, and one under a
   millionth has an exponent.
+- The tilt that's warned of is the angle whose cosine is the cosine of the printed pitch times that of
+  the printed roll. Exactly 20 degrees gets no warning. It comes after any other warning and before the
+  correction, and a run that's refused or whose save fails has none.
 - The report is printed once the picture is saved, before any warning or correction, so a run whose
   save fails has none.
 - `--max-miss` is compared with the misses as they're printed. If one is above it, I get the report

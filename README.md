@@ -82,6 +82,11 @@ Here 367 was a typo for 267, and with that mended, no miss is above 0.26. Mark a
 since a good mark can come out on top where there are few. Any two marks can be fitted exactly, so their
 misses tell you nothing. Two points alone get no report, and pass any `--max-miss`.
 
+If a correction from marks, even two points alone, tilts the picture by more than 20 degrees, you're
+warned that it's steep, and the picture is saved all the same. Angles that you give get no warning.
+**A typo among few marks can still pass unnoticed:** the fit can follow it, so that every miss is small,
+and a tilt of 20 degrees or less gets no warning. So look at the picture.
+
 ### Streams, exit codes and files
 `-` stands for standard input or output. When the picture goes to standard output, the correction
 goes to standard error, so keep the two apart: with `2>&1`, it ends up in the picture.
@@ -152,6 +157,8 @@ The correction:
   whether they're accepted.
 - Each mark gets one miss, measured under the fitted correction, and no picture is saved with a miss
   above `--max-miss`. Two points alone get no misses, so they always pass.
+- The warning of a steep tilt is chosen, once and after any other, exactly when the correction is from
+  marks and is found to be steep. Working out the tilt, and printing the warning, are only tested.
 
 The leveled picture:
 - It's a good PPM with the input's encoding, width, height and maximum value, so it can be leveled again.
@@ -189,6 +196,7 @@ The run:
   fails for a mark that's just over half a pixel off.
 - Which marks are refused for a horizon through the poles, on both sides of a millionth of a pixel
   for two points, and of a thousandth of a degree for a fit.
+- Which marks get the warning of a steep tilt, on both sides of 20 degrees.
 - That dots painted at the marks show up on the output's middle row, at 30, 31, 2047 and 4096 rows.
 - That a P6 keeps its colors or is refused, whether its lines end in LF, CR or CR LF.
 - The command line, the messages and the exit codes, and that a lost report doesn't fail the run.

@@ -23,6 +23,12 @@ pub fn Correction.as_options(self) -> Text {
 
 pub fn Correction.is_zero(self) -> Bool { @pitch == 0 and @roll == 0 }
 
+// Whether it tilts the picture by more than 20 degrees. Comparing the cosines keeps exactly 20 from
+// being rounded up.
+pub fn Correction.is_steep(self) -> Bool {
+  @pitch.to_radians().cos() * @roll.to_radians().cos() < 20.0.to_radians().cos()
+}
+
 // Whole turns are dropped first, so that a huge angle keeps its precision.
 fn radians(angle: Degrees) -> F64 { angle.floor_mod(360).to_radians() }
 

@@ -220,7 +220,7 @@ fn run(options: Options) -> u8 {
   save(output, leveled.file)
 
   print_report(leveled.misses)
-  if leveled.warning is some(warning) { Log.line("level: warning: {warning.message}") }
+  for warning in leveled.warnings { Log.line("level: warning: {warning.message}") }
   print_correction(leveled.applied, picture_is_printed)
   0
 }

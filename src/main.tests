@@ -312,7 +312,11 @@ test "points whose horizon runs through the poles are refused, in either order" 
 test "points whose horizon just misses the poles give one picture, in either order" with scenarios {
   with_tool(() => {
     write_file("in", ramp())
-    printed = CommandResult { stdout: "--pitch 67.477438 --roll -89.85819\n" }
+    printed = CommandResult {
+      stdout: "--pitch 67.477438 --roll -89.85819\n",
+      stderr: steep_warning,
+    }
+
     expect run_command("in out --horizon 2.001,2 2,1") == printed
     expect run_command("in swapped --horizon 2,1 2.001,2") == printed
     expect read_file("swapped") == read_file("out")
@@ -499,6 +503,16 @@ test "a tilt of exactly 20 degrees gets no warning, and the least bit more does"
   })
 }
 
+test "that warning comes after any other and before the correction, and only after a save"
+    with scenarios {
+  marks = "--point 20,13 --upright 21,8 21.05,8.3"
+  with_letters(() => {
+    expect run_command("in - {marks}").stderr
+      == "miss 0.00 point 20,13\nmiss 0.00 upright 21,8 21.05,8.3\n{shaky_warning}{steep_warning}--pitch 39.35354 --roll -23.886539\n"
+    expect_refusal("in gone/out {marks}", 3, "\"gone/out\": no such file or folder")
+  })
+}
+
 test "a miss above --max-miss gives the report and a refusal, and saves nothing" with scenarios {
   limit = each("1", "0", "1.62", "1.6299")
   output = each("out", "-")
@@ -584,17 +598,17 @@ test "a damaged picture is reported before its marks" with scenarios {
 }
 
 test "the printed correction gives the same picture again" with scenarios {
-  options = each(
-    "--horizon 0,0 1,0",
-    "--horizon 0.3,0.7 3.1,0.2",
-    "--pitch -32.3456789012345 --roll 1e-9",
-    "--roll 1e25",
-    "--pitch -0 --roll 45",
+  (options, warning) = each(
+    ("--horizon 0,0 1,0", steep_warning),
+    ("--horizon 0.3,0.7 3.1,0.2", steep_warning),
+    ("--pitch -32.3456789012345 --roll 1e-9", ""),
+    ("--roll 1e25", ""),
+    ("--pitch -0 --roll 45", ""),
   )
   with_tool(() => {
     first = run_command("in out {options}")
-    expect first.exit_code == 0 and has_other_pixels("out", small)
-    expect run_command("in again {first.stdout.trim()}") == first
+    expect first.exit_code == 0 and first.stderr == warning and has_other_pixels("out", small)
+    expect run_command("in again {first.stdout.trim()}") == CommandResult { stdout: first.stdout }
     expect read_file("again") == read_file("out")
   })
 }

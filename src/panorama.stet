@@ -15,13 +15,14 @@ pub type Request = angles(Correction) | marks(List<Mark>, max_miss: Limit?)
 pub table Warning | message: LogLine {
   close_points    | "the points are very close or almost opposite, so the horizon may be far off"
   shaky_fit       | "the horizon may be far off, so add longer edges or spread your marks out"
+  steep           | "the marks give a steep tilt, of more than 20 degrees, so check them for a typo"
 }
 
 pub data Leveled {
   file: List<u8>,
   applied: Correction,
   misses: List<Miss>,  // one for each mark, if they were fitted
-  warning: Warning?,
+  warnings: List<Warning>,
 }
 
 pub data WrongShape { width: Int, height: Int }
@@ -50,10 +51,10 @@ fn correction_for(
   view: Sphere,
   marks: [Mark],
   max_miss: Limit?,
-) -> (Correction, List<Miss>, Warning?) {
+) -> (Correction, List<Miss>, List<Warning>) {
   if marks is [:point(first), :point(second)] {
     through = horizon.correction_through(view, first, second)
-    return (through, [], if horizon.is_shaky(view, first, second) { :close_points } else { none })
+    return (through, [], if horizon.is_shaky(view, first, second) { [:close_points] } else { [] })
   }
 
   found = fit.best(view, marks)
@@ -62,7 +63,7 @@ fn correction_for(
     fail report.OverLimit { misses, limit }
   }
 
-  (found.correction, misses, if found.is_shaky() { :shaky_fit } else { none })
+  (found.correction, misses, if found.is_shaky() { [:shaky_fit] } else { [] })
 }
 
 pub fn level(take file: List<u8>, request: Request) -> Leveled {
@@ -122,6 +123,15 @@ pub fn level(take file: List<u8>, request: Request) -> Leveled {
     every miss in result.misses { miss.rows <= limit }
   }
 
+  // A steep correction from marks gets that warning once, after any other, and nothing else does.
+  claim if succeeds {
+    if request is :marks(_, _) and result.applied.is_steep() {
+      result.warnings.find(:steep) == result.warnings.size - 1
+    } else {
+      not result.warnings.has(:steep)
+    }
+  }
+
   // A picture is refused for its shape exactly when that's wrong, and the failure has its size.
   claim if ppm.read_header(old file) returns given {
     if given.width == 2 * given.height {
@@ -171,19 +181,21 @@ pub fn level(take file: List<u8>, request: Request) -> Leveled {
   // height may be one at which no correction could be accurate to half a pixel.
   source = ppm.read_raster(header, file[header.size..])
 
-  (applied, misses, warning) = match request {
-    :angles(asked) => (asked, [], none)
+  var (applied, misses, warnings) = match request {
+    :angles(asked) => (asked, [], [])
     :marks(marks, max_miss) => correction_for(Sphere { height: header.height }, marks, max_miss)
   }
 
+  if request is :marks(_, _) and applied.is_steep() { warnings.push(:steep) }
+
   // A zero correction gives the file back byte for byte, so it gets no note.
-  if applied.is_zero() { return Leveled { file, applied, misses, warning } }
+  if applied.is_zero() { return Leveled { file, applied, misses, warnings } }
 
   var output = ppm.commented_header(file, header, "leveled {applied.as_options()}")
   spec noted = output
   ppm.write_raster(edit output, header, applied.apply(source))
   proof ppm.header_is_kept(noted, ppm.Header { ..header, size: noted.size }, output)
-  Leveled { file: output, applied, misses, warning }
+  Leveled { file: output, applied, misses, warnings }
 }
 
 // Reordering the marks, or an edge's ends, changes neither whether they're accepted, nor the
