@@ -55,6 +55,24 @@ test "a plain picture stays plain" with scenarios {
   })
 }
 
+test "a plain picture keeps all that comes before its first sample, but no later comment"
+    with scenarios {
+  note = "# leveled --pitch 0 --roll 180\n"
+  (file, turned) = each(
+    ("P3\n2 1\n255\n# (c) Ann\n1 2 3\n4 5 6\n", "P3\n{note}2 1\n255\n# (c) Ann\n4 5 6\n1 2 3\n"),
+    ("P3\n2 1\n255 # max\n1 2 3\n4 5 6 # end\n", "P3\n{note}2 1\n255 # max\n4 5 6\n1 2 3\n"),
+    (
+      "P3\r\n2 1\r\n255 # max\r\n# (c) Ann\r\n1 2 3\r\n# right\r\n4 5 6\r\n",
+      "P3\r\n{note}2 1\r\n255 # max\r\n# (c) Ann\r\n4 5 6\n1 2 3\n",
+    ),
+  )
+  with_tool(() => {
+    write_file("in", file)
+    expect run_command("in - --roll 180")
+      == CommandResult { stdout: turned, stderr: "--pitch 0 --roll 180\n" }
+  })
+}
+
 test "the correction is noted right before the width, as it's printed" with scenarios {
   (file, options, noted) = each(
     ("P6\n2 1\n255\nABCDEF", "--roll 180", "P6\n# leveled --pitch 0 --roll 180\n2 1\n255\nDEFABC"),
@@ -234,7 +252,7 @@ test "CR LF is fine where it leaves no doubt about the first pixel" with scenari
     ("P6\r\n2 1\r\n255\r\nABCDE", "P6\r\n{note}2 1\r\n255\rCDE\nAB"),
     ("P6\r\n2 1\r\n255\n\nBCDEF\r\n", "P6\r\n{note}2 1\r\n255\nDEF\nBC"),
     ("P6 2 1 255\rABC\nEF\r\n", "P6 \n{note}2 1 255\r\nEFABC"),
-    ("P3\r\n2 1\r\n9\r\n1 2 3 4 5 6\r\n", "P3\r\n{note}2 1\r\n9\r4 5 6\n1 2 3\n"),
+    ("P3\r\n2 1\r\n9\r\n1 2 3 4 5 6\r\n", "P3\r\n{note}2 1\r\n9\r\n4 5 6\n1 2 3\n"),
   )
   with_tool(() => {
     write_file("in", file)
