@@ -1,3 +1,5 @@
+import arrays
+
 // Most of these could pass for the end of a header, or for whitespace after the last pixel.
 table Byte | value: u8 {
   lf       | '\n'
@@ -29,7 +31,7 @@ test "however its lines end, a P6 keeps its colors or is refused for CRLF" (draw
   expect leveled.file == concat([noted, right, left]) and not is_in_doubt
 }
 
-// What may come before the width.
+// What may come before a number in the header, or before a P3's first sample.
 table Blank | bytes: Str {
   lf        | "\n"
   cr        | "\r"
@@ -64,4 +66,14 @@ test "whatever comes before the width, each leveling adds its note and nothing e
     expect file[..header.size] == concat([start, rest])
     expect ppm.read_raster(header, file[header.size..]) == picture
   }
+}
+
+test "wherever a P3's header has blanks, and whatever they are, every byte is kept" (
+  gaps: [List<Blank>; 3],
+) {
+  [first, second, third] = arrays.map(gaps, gap => gap.map(blank => blank.bytes).join(""))
+  header = "4 {first}2 {second}9{each(" ", "\r", "#\n")}{third}"
+  file = concat(["P3\n{header}", "0 1 2 # dropped\n".repeat(8)])
+  expect level(file, :angles(Correction { pitch: 5, roll: 0 })).file
+    == concat(["P3\n# leveled --pitch 5 --roll 0\n{header}", "0 1 2\n".repeat(8)])
 }

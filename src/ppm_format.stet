@@ -42,8 +42,9 @@ pub spec fn number_at(text: [u8], at: Int) -> Int? {
   text[blanks_end(text, at)..number_end(text, at)].parse_digits(10)
 }
 
-// The file starts with this header: P6 or P3, three numbers, perhaps a comment, and one byte of
-// whitespace.
+// The file starts with this header, which is all that comes before its first sample: P6 or P3,
+// three numbers, perhaps a comment, one byte of whitespace, and in a P3 any more whitespace and
+// comments.
 pub spec fn has_header(file: [u8], header: Header) -> Bool {
   if file.size < 2 { return false }
 
@@ -58,8 +59,8 @@ pub spec fn has_header(file: [u8], header: Header) -> Bool {
     and number_at(file, height_end) == header.maxval
     and last < file.size
     and is_space(file[last])
-    and header.size == last + 1
-    and header.ends_in_cr == (file[last] == '\r')
+    and header.size == (if header.encoding is :raw { last + 1 } else { blanks_end(file, last + 1) })
+    and header.ends_in_cr == (file[header.size - 1] == '\r')
 }
 
 // The file's header, with one more comment line right before the first digit of its width.
