@@ -26,9 +26,11 @@
     that I can level again.
 14. A file of mine that isn't empty and has no note is never replaced, as far as the program can see.
 15. No angle or limit that I give is silently ignored.
+16. A leveled picture keeps every byte that came before its first sample.
 
 ## Other rules
-- The output keeps every byte of the input's header, and so its comments, encoding and maximum value.
+- The header is all that comes before the first sample. In a P3, that includes any whitespace and
+  comments after the maximum value.
 - Unless the correction is zero, the header gains a note: `# leveled`, a space, the correction as it's
   printed, and an LF. It goes right before the width's first digit, after an added LF if the byte
   before that digit isn't one. It's never wrapped, however long the angles are.

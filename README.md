@@ -124,6 +124,9 @@ hidden file beside the output, whose name ends in `.saving~`. Saving that output
   poles. Mark other points, or give the angles.
 - The half-pixel promise is for two points alone. For other marks, the report says how close each is.
 - Four pixels are blended everywhere, so a one-pixel detail near a pole can vanish in a steep tilt.
+- **Comments among or after a P3's samples are dropped,** since the samples are written anew, a pixel to
+  a line. Every byte before the first sample is kept in place, so put a credit there. A zero correction
+  keeps the whole file.
 - A P3 needn't end in whitespace, so one that's cut off inside its last number is accepted.
 - Your original is protected as far as the program can see it. A pipe from it, the shell's `>` and a
   usage error sent there by `2>>` are beyond that.
@@ -164,7 +167,8 @@ The leveled picture:
 - It's a good PPM with the input's encoding, width, height and maximum value, so it can be leveled again.
 - With a zero correction, it's the input, byte for byte.
 - With any other, its header is the input's plus one note, on a line of its own right before the width.
-  The note has the correction just as it's printed.
+  The header is every byte before the first sample, and the note has the correction just as it's
+  printed.
 - Each of its pixels is then the input's blend at the point that the correction maps it back to. The
   note changes none of them.
 - Every source pixel that's read is inside the picture. Columns wrap, and rows are clamped.

@@ -191,10 +191,11 @@ pub fn level(take file: List<u8>, request: Request) -> Leveled {
   // A zero correction gives the file back byte for byte, so it gets no note.
   if applied.is_zero() { return Leveled { file, applied, misses, warnings } }
 
-  var output = ppm.commented_header(file, header, "leveled {applied.as_options()}")
-  spec noted = output
+  note = "leveled {applied.as_options()}"
+  var output = ppm.commented_header(file, header, note)
+  spec size = output.size
   ppm.write_raster(edit output, header, applied.apply(source))
-  proof ppm.header_is_kept(noted, ppm.Header { ..header, size: noted.size }, output)
+  proof ppm.header_is_kept(file, header, note.bytes, size, output)
   Leveled { file: output, applied, misses, warnings }
 }
 

@@ -19,7 +19,7 @@ pub data Header {
   width: Extent,
   height: Extent,
   maxval: Maxval,
-  size: Size,  // in bytes, with its comments and the whitespace that ends it
+  size: Size,  // in bytes, up to the first sample
   ends_in_cr: Bool,
 }
 
@@ -119,28 +119,23 @@ pub fn read_header(file: [u8]) -> Header {
   if width < 1 or height < 1 { fail Problem.no_pixels(width, height) }
   if not (1 <= maxval <= 65535) { fail Problem.bad_maxval(maxval) }
 
-  // Just one byte of whitespace ends the header, since the first sample may look like another.
+  // Just one byte of whitespace ends a P6's header, since the first sample may look like another.
   at = skip_comment(file, at)
   last = file.get(at) else fail Problem.cut_short
   if not whitespace.has(last) { fail Problem.bad_header }
 
-  Header { encoding, width, height, maxval, size: at + 1, ends_in_cr: last == '\r' }
+  size = if encoding is :raw { at + 1 } else { skip_blanks(file, at + 1) }
+  Header { encoding, width, height, maxval, size, ends_in_cr: file[size - 1] == '\r' }
 }
 
 // Returns the file's header with one more comment, on a line of its own right before the width.
 pub fn commented_header(file: [u8], header: Header, comment: Str) -> List<u8> {
   proved require format.has_header(file, header)
-  proved require every byte in comment.bytes { byte is not '\n' | '\r' }
   claim result == format.commented_header(file, header, comment)
-  claim format.has_header(result, Header { ..header, size: result.size })
 
   width_start = skip_blanks(file, 2)
   line_break = if file[width_start - 1] == '\n' { "" } else { "\n" }
-  commented =
-    concat([file[..width_start], "{line_break}# {comment}\n", file[width_start..header.size]])
-
-  proof comment_is_skipped(file, header, comment, commented)
-  commented
+  concat([file[..width_start], "{line_break}# {comment}\n", file[width_start..header.size]])
 }
 
 // Whether a file that starts with these bytes has a note of a correction, on a line before its
@@ -280,6 +275,8 @@ pub fn write_raster(edit file: List<u8>, header: Header, picture: Image) {
   claim format.has_pixels(header, file[(old file).size..], picture.pixels)
   claim if header.encoding is :raw {
     file.size == (old file).size + picture.pixels.size * raw_pixel_size(header.maxval)
+  } else {
+    file.get((old file).size) is some('0'..='9')
   }
 
   match header.encoding {

@@ -86,9 +86,12 @@ proof fn one_more_number(text: [u8], count: Int, value: u16, space: u8, longer: 
 
 // The text has the samples of the first `done` pixels, and nothing else.
 spec fn lists_pixels(text: [u8], pixels: [Pixel], done: Int) -> Bool {
-  0 <= done <= pixels.size and ends_after(text, 3 * done) and every index in 0..3 * done {
-    format.plain_sample(text, index) == Int(pixels[index / 3][index % 3])
-  }
+  0 <= done <= pixels.size
+    and (done == 0 or text.get(0) is some('0'..='9'))
+    and ends_after(text, 3 * done)
+    and every index in 0..3 * done {
+      format.plain_sample(text, index) == Int(pixels[index / 3][index % 3])
+    }
 }
 
 proof fn one_more_pixel(text: [u8], pixels: [Pixel], done: Int, longer: [u8]) {
@@ -108,29 +111,6 @@ proof fn one_more_pixel(text: [u8], pixels: [Pixel], done: Int, longer: [u8]) {
   one_more_number(text, 3 * done, pixels[done][0], ' ', with_red)
   one_more_number(with_red, 3 * done + 1, pixels[done][1], ' ', with_green)
   one_more_number(with_green, 3 * done + 2, pixels[done][2], '\n', longer)
-}
-
-// A header reads the same whatever follows it.
-pub proof fn header_is_kept(file: [u8], header: Header, output: [u8]) {
-  require format.has_header(file, header), output.starts_with(file[..header.size])
-  claim format.has_header(output, header)
-
-  // The width, the height and the maximum value each end inside the header.
-  width_end = format.number_end(file, 2)
-  same_number(file, output, header.size, 2)
-  same_number(file, output, header.size, width_end)
-  same_number(file, output, header.size, format.number_end(file, width_end))  // the maximum value
-}
-
-// A new line in the blanks before `end` is blank too, if it's a comment.
-proof fn longer_blanks(a: [u8], b: [u8], end: Int, at: Int) {
-  require start_alike(a, b, end), 0 <= at <= end < a.size, format.blanks_end(a, at) == end
-  decreases end - at
-  claim format.blanks_end(b, at) == format.blanks_end(b, end)
-
-  if at < end {
-    longer_blanks(a, b, end, if a[at] == '#' { format.line_end(a, at + 1) } else { at + 1 })
-  }
 }
 
 // The bytes of `a` from `from` up to `to` are in `b` too, but `shift` later.
@@ -168,32 +148,51 @@ proof fn moved_number(a: [u8], b: [u8], at: Int, to: Int, shift: Int) {
   moved_blanks(a, b, at, to, shift)
 }
 
-// A header reads the same with one more comment before its width, but for its size.
-proof fn comment_is_skipped(file: [u8], header: Header, comment: [u8], commented: [u8]) {
+// Blanks that end at `to` run on into whatever takes that byte's place.
+proof fn longer_blanks(a: [u8], b: [u8], at: Int, to: Int, shift: Int) {
+  require is_moved(a, b, at, to, shift), to < a.size, format.blanks_end(a, at) == to
+  decreases to - at
+  claim format.blanks_end(b, at + shift) == format.blanks_end(b, to + shift)
+
+  if at < to and a[at] == '#' {
+    moved_line(a, b, at + 1, to, shift)
+    longer_blanks(a, b, format.line_end(a, at + 1), to, shift)
+  } else if at < to {
+    longer_blanks(a, b, at + 1, to, shift)
+  }
+}
+
+// But for its size, a header reads the same with one more comment before its width, and with other
+// samples after it.
+pub proof fn header_is_kept(file: [u8], header: Header, comment: [u8], size: Size, output: [u8]) {
   require format.has_header(file, header), every byte in comment { byte is not '\n' | '\r' }
-  require commented == format.commented_header(file, header, comment), commented.size <= 1 << 56
-  claim format.has_header(commented, Header { ..header, size: commented.size })
+  require size <= output.size, output[..size] == format.commented_header(file, header, comment)
+  require if header.encoding is :plain {
+    header.size < file.size and output.get(size) is some('0'..='9')
+  }
+
+  claim format.has_header(output, Header { ..header, size })
 
   width_start = format.blanks_end(file, 2)
   width_end = format.number_end(file, 2)
   height_end = format.number_end(file, width_end)
   maxval_end = format.number_end(file, height_end)
-  shift = commented.size - header.size
+  last = if file[maxval_end] == '#' { format.line_end(file, maxval_end + 1) } else { maxval_end }
+  shift = size - header.size
   hash = width_start + shift - comment.size - 3
 
   // The blanks before the width now run on through the comment.
-  longer_blanks(file, commented, width_start, 2)
-  prove format.line_end(commented, hash + 1) == width_start + shift - 1
-  prove format.blanks_end(commented, hash) == format.blanks_end(commented, width_start + shift)
-  prove format.blanks_end(commented, 2) == format.blanks_end(commented, width_start + shift)
+  longer_blanks(file, output, 2, width_start, 0)
+  prove format.line_end(output, hash + 1) == width_start + shift - 1
+  prove format.blanks_end(output, hash) == format.blanks_end(output, width_start + shift)
+  prove format.blanks_end(output, 2) == format.blanks_end(output, width_start + shift)
 
   // The rest has only moved.
-  prove is_moved(file, commented, width_start, header.size, shift)
+  prove is_moved(file, output, width_start, header.size, shift)
   prove format.blanks_end(file, width_start) == width_start
-  moved_number(file, commented, width_start, header.size, shift)
-  moved_number(file, commented, width_end, header.size, shift)
-  moved_number(file, commented, height_end, header.size, shift)
-  if file[maxval_end] == '#' {
-    moved_line(file, commented, maxval_end + 1, header.size, shift)
-  }
+  moved_number(file, output, width_start, header.size, shift)
+  moved_number(file, output, width_end, header.size, shift)
+  moved_number(file, output, height_end, header.size, shift)
+  if file[maxval_end] == '#' { moved_line(file, output, maxval_end + 1, header.size, shift) }
+  if header.encoding is :plain { longer_blanks(file, output, last + 1, header.size, shift) }
 }
