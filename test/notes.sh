@@ -3,7 +3,13 @@
 # empty folder.
 set -eu
 
-notes() { LC_ALL=C sed -n '/^[0-9]/q; s/^# leveled //p' "$1"; }
+# This is README.md's own definition of `notes`, so that the two can't drift apart.
+eval "$(awk '/^    \$ notes\(\)/ { on = 1 } on { sub(/^    \$/, ""); print } on && /; }$|^    }$/ { exit }' \
+  "$(dirname "$0")/../README.md")"
+
+# An ordinary comment isn't a note.
+printf 'P6\n# leveled on a tripod\n2 1\n255\nABCDEF' > shot.ppm
+if [ -n "$(notes shot.ppm)" ]; then echo "an untouched shot has the note: $(notes shot.ppm)"; exit 1; fi
 
 # A half turn makes these pixels spell a line that looks like a note.
 pixels='xxxxxx x\nledeve# lxx\nxxx'
