@@ -34,3 +34,23 @@ for header in 'P6\n4 2\n255\n' 'P6 4 2 255 ' 'P6\r# shot 12\r4 2\r255\r' 'P6\r\n
   grep -aqx '# leveled x' over.ppm
   test "$(notes over.ppm)" = '--pitch 0 --roll 180'
 done
+
+# However a file starts, `notes` prints the note exactly when the program sees one, and so would
+# replace the file. The input is missing, so a run that isn't refused with 2 stops with 3.
+note='# leveled --pitch 14 --roll -9'
+for start in 'P6' 'P3\n' 'P5\n' '' '\nP6'; do
+  for before in '' '\n' '\r' '\t\v\f' '\n ' '# 8 4\n' '#\r2 1 9\n' ' 2 1 9\n' 'x\n' '# '; do
+    for line in "$note\n" "$note\r\n" "$note\r" '# leveled --pitch\n' '# leveled --roll 5\n'; do
+      for rest in '2 1 9\n' "#\n 2\n$note\n" 'x\n2 1 9\n' ''; do
+        printf "$start$before$line$rest" > file.ppm
+        code=0
+        "$PROGRAM" missing.ppm file.ppm --roll 5 2> err || code=$?
+        case "$code $(notes file.ppm)" in
+          '2 ' | '3 --pitch 14 --roll -9') ;;
+          *) printf '%s: exit code %s, with the notes: %s\n' "$start$before$line$rest" $code "$(notes file.ppm)"
+            exit 1 ;;
+        esac
+      done
+    done
+  done
+done
