@@ -32,9 +32,18 @@ A leveled picture carries its correction, as a comment line in its header, right
     1024 512
     255
 
-This prints a picture's notes, or nothing if it has none, and gives one to a shot that you missed:
+Only a line before the width of a P3 or a P6 that begins `# leveled --pitch ` is a note. This prints a
+picture's notes, or nothing if it has none, and gives one to a shot that you missed:
 
-    $ notes() { LC_ALL=C sed -n '/^[0-9]/q; s/^# leveled //p' "$1"; }
+    $ notes() {
+        LC_ALL=C awk '
+          NR == 1 && !/^P[36]/ { exit }
+          match($0, /^# leveled --pitch [^\r]*/) { notes = notes substr($0, 11, RLENGTH - 10) "\n" }
+          NR == 1 { $0 = substr($0, 3) }
+          { gsub(/#[^\r]*/, "") }  # without comments, lines are blank until the width
+          /^[ \t\v\f\r]*[0-9]/ { printf "%s", notes }
+          /[^ \t\v\f\r]/ { exit }' < "$1"
+    }
     $ notes level.ppm
     --pitch 14 --roll -9
     $ ./level missed.ppm level-missed.ppm $(notes level.ppm)
@@ -93,9 +102,8 @@ goes to standard error, so keep the two apart: with `2>&1`, it ends up in the pi
 
 An output file that exists, or that a link leads to, is replaced only if it's empty or has a note, so
 forgetting the output in `./level shot-*.ppm --roll 5` can't cost you a shot that you haven't leveled.
-Having a note means that it starts with P3 or P6, and a line before its width begins
-`# leveled --pitch `. To replace any other file, remove it first. Pipes, devices and standard output
-aren't checked for a note.
+To replace any other file, remove it first. Pipes, devices and standard output aren't checked for a
+note.
 
 The exit code is 1 if the picture or the marks are refused, 2 for a wrong command line or one that
 would write into the input or replace a file with no note, and 3 if a file can't be read or written or
@@ -207,7 +215,7 @@ The run:
 - That the saved file holds the result, that the printed correction isn't added to it unless you send
   standard error there too, and that this correction gives the same picture again.
 - That the notes of a picture that's leveled once or twice can be read back as shown above, and give
-  the same picture again.
+  the same picture again, and that `notes` finds one in just the files where the program does.
 - That the input is recognized under another name or behind a redirection, on Linux, and is left
   alone. NOTES.md lists the cases that the program can't see.
 - That an empty file or an earlier result does get replaced, and that a file with no note is kept even

@@ -4,20 +4,19 @@
 set -eu
 
 # This is README.md's own definition of `notes`, so that the two can't drift apart.
-eval "$(awk '/^    \$ notes\(\)/ { on = 1 } on { sub(/^    \$/, ""); print } on && /; }$|^    }$/ { exit }' \
-  "$(dirname "$0")/../README.md")"
+eval "$(sed -n '/^    \$ notes() {$/,/^    }$/ { s/^    \$//; p; }' "$(dirname "$0")/../README.md")"
 
 # An ordinary comment isn't a note.
 printf 'P6\n# leveled on a tripod\n2 1\n255\nABCDEF' > shot.ppm
 if [ -n "$(notes shot.ppm)" ]; then echo "an untouched shot has the note: $(notes shot.ppm)"; exit 1; fi
 
 # A half turn makes these pixels spell a line that looks like a note.
-pixels='xxxxxx x\nledeve# lxx\nxxx'
+pixels='1\nxch pit --ledeve# lxx\n'
 for header in 'P6\n4 2\n255\n' 'P6 4 2 255 ' 'P6\r# shot 12\r4 2\r255\r' 'P6\r\n#\r\n4 2\r\n255\n'; do
   printf "$header$pixels" > shot.ppm
   test -z "$(notes shot.ppm)"
 
-  printed=$("$PROGRAM" shot.ppm once.ppm --horizon 0.3,0.7 3.1,0.2)
+  printed=$("$PROGRAM" shot.ppm once.ppm --horizon 0.3,0.7 3.1,0.2 2> err)
   test "$(notes once.ppm)" = "$printed"
   "$PROGRAM" shot.ppm missed.ppm $(notes once.ppm) > printed
   cmp missed.ppm once.ppm
@@ -31,7 +30,7 @@ for header in 'P6\n4 2\n255\n' 'P6 4 2 255 ' 'P6\r# shot 12\r4 2\r255\r' 'P6\r\n
 
   # Pixels aren't taken for a note.
   "$PROGRAM" shot.ppm over.ppm --roll 180 > printed
-  grep -aqx '# leveled x' over.ppm
+  grep -aqx '# leveled --pitch 1' over.ppm
   test "$(notes over.ppm)" = '--pitch 0 --roll 180'
 done
 
