@@ -155,7 +155,6 @@ proof fn longer_blanks(a: [u8], b: [u8], at: Int, to: Int, shift: Int) {
   claim format.blanks_end(b, at + shift) == format.blanks_end(b, to + shift)
 
   if at < to and a[at] == '#' {
-    moved_line(a, b, at + 1, to, shift)
     longer_blanks(a, b, format.line_end(a, at + 1), to, shift)
   } else if at < to {
     longer_blanks(a, b, at + 1, to, shift)
