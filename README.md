@@ -114,7 +114,8 @@ A file that you name is saved whole or not at all. Standard output and pipes are
 if a write to one fails, part of the picture may be there already.
 
 Ctrl-C during a save leaves nothing behind. A second Ctrl-C, `kill -9` or a power cut can leave a
-hidden file beside the output, whose name ends in `.saving~`. Saving that output again removes it.
+hidden file beside the output, whose name ends in `.saving~`. Saving that output again removes it,
+though one that was left while another run was saving there too may stay.
 
 ## Limits
 - **A P6's header has to end in a single byte, and not in CR LF,** since that LF could be a sample.
