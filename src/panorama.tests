@@ -1,5 +1,3 @@
-import arrays
-
 // Most of these could pass for the end of a header, or for whitespace after the last pixel.
 table Byte | value: u8 {
   lf       | '\n'
@@ -71,8 +69,8 @@ test "whatever comes before the width, each leveling adds its note and nothing e
 test "wherever a P3's header has blanks, and whatever they are, every byte is kept" (
   gaps: [List<Blank>; 3],
 ) {
-  [first, second, third] = arrays.map(gaps, gap => gap.map(blank => blank.bytes).join(""))
-  header = "4 {first}2 {second}9{each(" ", "\r", "#\n")}{third}"
+  blanks = gaps.map(gap => gap.map(blank => blank.bytes).join(""))
+  header = "4 {blanks[0]}2 {blanks[1]}9{each(" ", "\r", "#\n")}{blanks[2]}"
   file = concat(["P3\n{header}", "0 1 2 # dropped\n".repeat(8)])
   expect level(file, :angles(Correction { pitch: 5, roll: 0 })).file
     == concat(["P3\n# leveled --pitch 5 --roll 0\n{header}", "0 1 2\n".repeat(8)])
