@@ -97,8 +97,9 @@ warned that it's steep, and the picture is saved all the same. Angles that you g
 and a tilt of 20 degrees or less gets no warning. So look at the picture.
 
 ### Streams, exit codes and files
-`-` stands for standard input or output. When the picture goes to standard output, the correction
-goes to standard error, so keep the two apart: with `2>&1`, it ends up in the picture.
+`-` stands for standard input or output. When the picture goes to standard output, by any name, the
+correction goes to standard error, so keep the two apart. With `> b.ppm 2>&1`, any report and the
+correction follow the last pixel, and with `> b.ppm 2> b.ppm`, they overwrite the header.
 
 An output file that exists, or that a link leads to, is replaced only if it's empty or has a note, so
 forgetting the output in `./level shot-*.ppm --roll 5` can't cost you a shot that you haven't leveled.
@@ -131,14 +132,18 @@ though one that was left while another run was saving there too may stay.
   the width apart, or either is on the very top or bottom edge, each to within a millionth of a pixel.
   Other marks are refused if the horizon that fits them is within a thousandth of a degree of the
   poles. Mark other points, or give the angles.
+- A mark that's given twice counts twice, so it can silence the "far off" warning.
 - The half-pixel promise is for two points alone. For other marks, the report says how close each is.
-- Four pixels are blended everywhere, so a one-pixel detail near a pole can vanish in a steep tilt.
+- Four pixels are blended everywhere, so in a steep tilt, a one-pixel detail within some 20 degrees of
+  a pole can vanish.
 - **Comments among or after a P3's samples are dropped,** since the samples are written anew, a pixel to
   a line. Every byte before the first sample is kept in place, so put a credit there. A zero correction
   keeps the whole file.
-- A P3 needn't end in whitespace, so one that's cut off inside its last number is accepted.
-- Your original is protected as far as the program can see it. A pipe from it, the shell's `>` and a
-  usage error sent there by `2>>` are beyond that.
+- A P3 needn't end in whitespace, so one that's cut off inside its last number is accepted, with the
+  wrong blue in that pixel.
+- **Your input is protected only as far as the program can see it.** `cat a.ppm | ./level - a.ppm`
+  replaces it if it has a note, since a pipe doesn't say where it comes from. With `> a.ppm`, the shell
+  empties it before the program starts, and `2>> a.ppm` adds any usage error to it.
 - **A leveled picture isn't protected** from being replaced, even if it's your only copy, since it has a
   note. **A zero correction's output is,** unless its input had a note, so remove it to run again.
 - A file that standard output goes to isn't protected either, so `./level a.ppm b.ppm >> b.ppm`
@@ -218,7 +223,7 @@ The run:
 - That the notes of a picture that's leveled once or twice can be read back as shown above, and give
   the same picture again, and that `notes` finds one in just the files where the program does.
 - That the input is recognized under another name or behind a redirection, on Linux, and is left
-  alone. NOTES.md lists the cases that the program can't see.
+  alone.
 - That an empty file or an earlier result does get replaced, and that a file with no note is kept even
   if it appears while the picture is being read.
 - That a crash, a full disk or a second run at the same time never leaves the output half-written,
