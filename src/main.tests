@@ -55,6 +55,19 @@ test "a plain picture stays plain" with scenarios {
   })
 }
 
+test "a plain picture's samples are blended, up to its maximum value" with scenarios {
+  with_tool(() => {
+    expect run_command(
+      "- - --pitch 30",
+      input: "P3\n4 2\n1000\n0 1000 7\n130 870 41\n260 740 303\n390 610 999\n520 480 256\n650 350 12\n780 220 700\n910 90 555\n",
+    )
+      == CommandResult {
+        stdout: "P3\n# leveled --pitch 30 --roll 0\n4 2\n1000\n52 948 21\n285 715 86\n379 621 356\n338 662 721\n437 563 258\n598 402 110\n832 168 642\n718 282 605\n",
+        stderr: "--pitch 30 --roll 0\n",
+      }
+  })
+}
+
 test "a plain picture keeps all that comes before its first sample, but no later comment"
     with scenarios {
   note = "# leveled --pitch 0 --roll 180\n"
@@ -157,11 +170,11 @@ test "a zero correction copies the file exactly" with scenarios {
 
 test "a picture that isn't twice as wide as high is refused, with its size" with scenarios {
   (width, height) = each((1, 1), (3, 2), (5, 2), (2, 4))
-  pitch = each(0, 5)
+  angle = each("--pitch 0", "--pitch 5", "--roll 5")
   with_tool(() => {
     write_file("in", "P6 {width} {height} 255\n{"abc".repeat(width * height)}")
     expect_refusal(
-      "in out --pitch {pitch}",
+      "in out {angle}",
       1,
       "in: it's {width}x{height}, but a panorama's width has to be twice its height",
     )
@@ -195,7 +208,11 @@ test "a damaged or missing file is refused" with scenarios {
   with_tool(() => {
     write_file("short", "P6 4 2 255\nabc")
     expect_refusal("short out --pitch 0", 1, "short: it ends before its last pixel")
-    expect_refusal("gone out --pitch 1", 3, "\"gone\": no such file or folder")
+    expect_refusal(
+      "gone out {each("--pitch 1", "--roll 5")}",
+      3,
+      "\"gone\": no such file or folder",
+    )
     expect_refusal("in gone/out --pitch 1", 3, "\"gone/out\": no such file or folder")
   })
 }
@@ -343,11 +360,14 @@ test "points whose horizon just misses the poles give one picture, in either ord
 
 test "points that barely settle the horizon are used, with a warning" with scenarios {
   second = each("0.05,0.5", "1.95,0.5")
+  marks = each("--horizon 0,0.5 {second}", "--point 0,0.5 --point {second}")
   with_tool(() => {
-    expect run_command("in out --horizon 0,0.5 {second}") == CommandResult {
+    expect run_command("in out {marks}") == CommandResult {
       stdout: "--pitch 0 --roll 0\n",
       stderr: "level: warning: the points are very close or almost opposite, so the horizon may be far off\n",
     }
+
+    expect read_file("out") == small
   })
 }
 
@@ -608,6 +628,16 @@ test "marks that can't be fitted are refused" with scenarios {
   with_letters(() => expect_refusal("in out {marks}", 1, "in: {reason}"))
 }
 
+test "an edge that ends just below the picture is refused, even beside good points" with scenarios {
+  with_tool(() => {
+    expect_refusal(
+      "in out --point 0,0.5 --point 1,0.5 --upright 2,0 2,1.6",
+      1,
+      "in: the point 2,1.6 is outside the picture, which is 4x2",
+    )
+  })
+}
+
 test "a damaged picture is reported before its marks" with scenarios {
   with_tool(() => {
     write_file("in", "P6 4 2 255\nabc")
@@ -655,7 +685,11 @@ test "so are the longest ones" with scenarios {
 
 test "the input is never overwritten" with scenarios {
   with_tool(() => {
-    expect_refusal("in ./in --pitch 5", 2, "the output would overwrite the input")
+    expect_refusal(
+      "in ./in {each("--pitch 5", "--roll 5")}",
+      2,
+      "the output would overwrite the input",
+    )
     expect read_file("in") == small
   })
 }
@@ -682,6 +716,16 @@ test "an earlier result is replaced, unless it's a zero correction's copy" with 
 
     expect run_command("in out --roll 0").exit_code == 0
     expect run_command("in out --roll 0") == CommandResult { exit_code: 2, stderr: not_replaced }
+  })
+}
+
+test "an empty output is replaced, and a zero correction's copy there is then kept" with scenarios {
+  with_tool(() => {
+    write_file("out", "")
+    expect run_command("in out --pitch 0") == CommandResult { stdout: "--pitch 0 --roll 0\n" }
+    expect read_file("out") == small
+    expect run_command("in out --roll 180") == CommandResult { exit_code: 2, stderr: not_replaced }
+    expect read_file("out") == small
   })
 }
 
