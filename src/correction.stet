@@ -12,6 +12,7 @@ pub type Degrees = F64 where it.is_finite()
 pub data Correction { pitch: Degrees, roll: Degrees }
 
 // The options that ask for this correction. They have every digit, so they repeat it exactly.
+// A note holds them too, and note.stet recognizes one by the first of them.
 pub fn Correction.as_options(self) -> Text {
   claim every byte in result.bytes { byte is not '\n' | '\r' }
 

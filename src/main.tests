@@ -9,12 +9,12 @@ import unix { SignalKind }
 import ./model
 import ./ppm
 
-const small = "P6\n# a note\n4 2\n255\naaabbbcccdddeeefffggghhh"
+const small = "P6\n# shot 7\n4 2\n255\naaabbbcccdddeeefffggghhh"
 
 const earlier_result = "P6\n# shot 12\n# leveled --pitch 14 --roll -9\n2 1\n255\nUVWXYZ"
 
 fn upside_down(roll: Int) -> Text {
-  "P6\n# a note\n# leveled --pitch 0 --roll {roll}\n4 2\n255\nhhhgggfffeeedddcccbbbaaa"
+  "P6\n# shot 7\n# leveled --pitch 0 --roll {roll}\n4 2\n255\nhhhgggfffeeedddcccbbbaaa"
 }
 
 fn with_tool(scene: fn()) {
@@ -240,7 +240,7 @@ test "a P6 whose header ends in CR LF is refused, whatever the correction" with 
     "P6\r\n2 1\r\n255\r\nABCDE ",
     "P6\r\n2 1\r\n255\r\nABCDEF",
     "P6\r\n2 1\r\n65535\r\nABCDEFGHIJKL",
-    "P6 2 1 255# a note\r\nABCDEF\r\n",
+    "P6 2 1 255# shot 7\r\nABCDEF\r\n",
   )
   arguments = each("- --roll 180", "- --pitch 0", "out --roll 180", "out --horizon 0,0 0.5,0.1")
   with_tool(() => {
@@ -669,7 +669,7 @@ fn expect_repeated(asked: Correction) {
 
     note = if asked.pitch == 0 and asked.roll == 0 { "" } else { "# leveled {printed}\n" }
     saved = read_file_bytes("out") else panic("nothing was saved")
-    expect saved.starts_with("P6\n# a note\n{note}4 2\n255\n")
+    expect saved.starts_with("P6\n# shot 7\n{note}4 2\n255\n")
     expect run_command("in again {printed}") == CommandResult { stdout: "{printed}\n" }
     expect read_file_bytes("again") == read_file_bytes("out")
   })

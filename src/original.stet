@@ -2,8 +2,7 @@
 // another original.
 import io
 import system { Stdin }
-import ./ppm
-import ./ppm_format as format
+import ./note
 
 // Describes the file that the input comes from, which is standard input if there's no path.
 pub fn find(input: Path?) -> io.Stat? {
@@ -42,14 +41,14 @@ pub fn is_at(path: Path) -> Bool {
 fn has_note(path: Path) -> Bool {
   claim never uses files except [files.read]
   claim every contents: List<u8> {
-    if succeeds and io.holds(path.display(), contents) { result == format.has_note(contents) }
+    if succeeds and io.holds(path.display(), contents) { result == note.is_noted(contents) }
   }
 
   var file = io.reader(path)
   loop {
     wanted = 2 * file.buffered().size + 1
     has_ended = file.fill(wanted) < wanted
-    if ppm.has_note(file.buffered()) is some(answer) { return answer }
+    if note.is_in(file.buffered()) is some(answer) { return answer }
     if has_ended { return false }
   }
 }

@@ -3,6 +3,7 @@ import ./correction { Correction }
 import ./fit
 import ./horizon
 import ./mark { Mark }
+import ./note
 import ./ppm
 import ./ppm_format as format
 import ./report { Limit, Miss }
@@ -154,8 +155,8 @@ pub fn level(take file: List<u8>, request: Request) -> Leveled {
   claim if succeeds and (result.applied.pitch != 0 or result.applied.roll != 0) {
     given = ppm.read_header(old file)
     written = ppm.read_header(result.file)
-    note = "leveled ".bytes + result.applied.as_options().bytes
-    result.file[..written.size] == format.commented_header(old file, given, note)
+    comment = "# leveled ".bytes + result.applied.as_options().bytes
+    result.file[..written.size] == format.commented_header(old file, given, comment)
       and if given.encoding is :raw {
         result.file.size
           == written.size + given.width * given.height * ppm.raw_pixel_size(given.maxval)
@@ -191,11 +192,11 @@ pub fn level(take file: List<u8>, request: Request) -> Leveled {
   // A zero correction gives the file back byte for byte, so it gets no note.
   if applied.is_zero() { return Leveled { file, applied, misses, warnings } }
 
-  note = "leveled {applied.as_options()}"
-  var output = ppm.commented_header(file, header, note)
+  comment = note.line(applied)
+  var output = ppm.commented_header(file, header, comment)
   spec size = output.size
   ppm.write_raster(edit output, header, applied.apply(source))
-  proof ppm.header_is_kept(file, header, note.bytes, size, output)
+  proof ppm.header_is_kept(file, header, comment.bytes, size, output)
   Leveled { file: output, applied, misses, warnings }
 }
 

@@ -128,24 +128,27 @@ pub fn read_header(file: [u8]) -> Header {
   Header { encoding, width, height, maxval, size, ends_in_cr: file[size - 1] == '\r' }
 }
 
-// Returns the file's header with one more comment, on a line of its own right before the width.
+// Returns the file's header with one more comment, on a line of its own right before the width. The
+// comment includes its #.
 pub fn commented_header(file: [u8], header: Header, comment: Str) -> List<u8> {
   proved require format.has_header(file, header)
   claim result == format.commented_header(file, header, comment)
 
   width_start = skip_blanks(file, 2)
   line_break = if file[width_start - 1] == '\n' { "" } else { "\n" }
-  concat([file[..width_start], "{line_break}# {comment}\n", file[width_start..header.size]])
+  concat([file[..width_start], "{line_break}{comment}\n", file[width_start..header.size]])
 }
 
-// Whether a file that starts with these bytes has a note of a correction, on a line before its
-// width. It's none if they end too soon to tell.
-pub fn has_note(start: [u8]) -> Bool? {
+// Whether a file that starts with these bytes has a comment that begins with `opening`, on a line
+// of its own before the width. It's none if they end too soon to tell.
+pub fn has_comment_line(start: [u8], opening: Str) -> Bool? {
   claim every file: List<u8> {
-    if file.starts_with(start) and result is some(answer) { answer == format.has_note(file) }
+    if file.starts_with(start) and result is some(answer) {
+      answer == format.has_comment_line(file, opening)
+    }
   }
 
-  claim if result is none { not format.has_note(start) }
+  claim if result is none { not format.has_comment_line(start, opening) }
 
   if start.size < 2 { return none }
   if not Encoding.all.any(each => start.starts_with(each.magic)) { return false }
@@ -160,7 +163,7 @@ pub fn has_note(start: [u8]) -> Bool? {
     if file.starts_with(start) { same_blanks(start, file, start.size, 2) }
   }
 
-  digits.has(first) and start[..width_start].contains("\n# leveled --pitch ")
+  digits.has(first) and start[..width_start].contains("\n{opening}")
 }
 
 // Reads the picture from `raster`, which is all of the file that follows the header.

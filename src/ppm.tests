@@ -32,7 +32,7 @@ test "a new comment starts a line, right before the width's first digit" {
     ("P6#1\r4 2 255 ", "P6#1\r\n# new\n4 2 255 "),
     ("P6\n\t4 2 255 ", "P6\n\t\n# new\n4 2 255 "),
   )
-  expect commented_header(header, read_header(header), "new") == commented.bytes
+  expect commented_header(header, read_header(header), "# new") == commented.bytes
 }
 
 test "samples that look like whitespace or a comment are samples" {
@@ -88,7 +88,7 @@ test "what's written reads back the same" (
 
 test "a changed byte or an early end doesn't crash or hang the reader" (at: u8, new_byte: u8?) {
   var file =
-    concat([each("P6 # note\n2 1\n65535\nabcdefghijkl\n", "P3 2 1 99 1 2 3 # note\n40 50 60\n")])
+    concat([each("P6 # shot\n2 1\n65535\nabcdefghijkl\n", "P3 2 1 99 1 2 3 # shot\n40 50 60\n")])
   index = Int(at) % file.size
   if new_byte is some(byte) { file[index] = byte } else { file.truncate(index) }
   _ = tasks.isolated(

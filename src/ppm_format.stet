@@ -70,17 +70,16 @@ pub spec fn commented_header(file: [u8], header: Header, comment: [u8]) -> [u8] 
   width_start = blanks_end(file, 2)
   before = file[..width_start]
   (if before.last() == '\n' { before } else { before + ['\n'] })
-    + ['#', ' ']
     + comment
     + ['\n']
     + file[width_start..header.size]
 }
 
-// The file starts with P3 or P6, and a line before its width begins as a note does.
-pub spec fn has_note(file: [u8]) -> Bool {
+// The file starts with P3 or P6, and a line before its width begins with `opening`, after an LF.
+pub spec fn has_comment_line(file: [u8], opening: [u8]) -> Bool {
   (file.starts_with("P3") or file.starts_with("P6"))
     and file.get(blanks_end(file, 2)) is some('0'..='9')
-    and file[..blanks_end(file, 2)].contains("\n# leveled --pitch ")
+    and file[..blanks_end(file, 2)].contains(['\n'] + opening)
 }
 
 // Where the first `count` numbers end.

@@ -164,7 +164,8 @@ proof fn longer_blanks(a: [u8], b: [u8], at: Int, to: Int, shift: Int) {
 // But for its size, a header reads the same with one more comment before its width, and with other
 // samples after it.
 pub proof fn header_is_kept(file: [u8], header: Header, comment: [u8], size: Size, output: [u8]) {
-  require format.has_header(file, header), every byte in comment { byte is not '\n' | '\r' }
+  require format.has_header(file, header)
+  require comment.get(0) == '#', every byte in comment { byte is not '\n' | '\r' }
   require size <= output.size, output[..size] == format.commented_header(file, header, comment)
   require if header.encoding is :plain {
     header.size < file.size and output.get(size) is some('0'..='9')
@@ -178,11 +179,14 @@ pub proof fn header_is_kept(file: [u8], header: Header, comment: [u8], size: Siz
   maxval_end = format.number_end(file, height_end)
   last = if file[maxval_end] == '#' { format.line_end(file, maxval_end + 1) } else { maxval_end }
   shift = size - header.size
-  hash = width_start + shift - comment.size - 3
+
+  // In the output, the comment runs from its # up to the LF that's right before the width.
+  line_break = width_start + shift - 1
+  hash = line_break - comment.size
 
   // The blanks before the width now run on through the comment.
   longer_blanks(file, output, 2, width_start, 0)
-  prove format.line_end(output, hash + 1) == width_start + shift - 1
+  prove format.line_end(output, hash + 1) == line_break
   prove format.blanks_end(output, hash) == format.blanks_end(output, width_start + shift)
   prove format.blanks_end(output, 2) == format.blanks_end(output, width_start + shift)
 
