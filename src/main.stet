@@ -10,7 +10,7 @@ import ./correction { Correction, Degrees }
 import ./image { Point }
 import ./mark { Mark }
 import ./original
-import ./panorama { Request }
+import ./panorama { Leveled, Request }
 import ./report { Limit, Miss }
 
 // Levels the horizon of an equirectangular panorama, and prints the correction that it applied.
@@ -67,8 +67,75 @@ const bad_input: u8 = 1
 const bad_usage: u8 = 2
 const io_failure: u8 = 3
 
+// Why a run stops without saving anything.
+type Refusal =
+  | input_is_output
+  | input_is_standard_output
+  | input_is_standard_error
+  | output_has_no_note(cli.FileOrDash)
+  | cannot_level(LogLine)
+
+// Says why, and returns the exit code.
+fn Refusal.report(self) -> u8 {
+  match self {
+    :input_is_output => io.report(bad_usage, "level: the output would overwrite the input")
+    :input_is_standard_output =>
+      io.report(bad_usage, "level: printing the correction would overwrite the input")
+    :input_is_standard_error => bad_usage  // A message would go into the input too.
+    :output_has_no_note(name) => io.report(
+      bad_usage,
+      "level: {name}: it has no note from an earlier leveling, so this won't replace it. Remove it, or name another output",
+    )
+    :cannot_level(reason) => io.report(bad_input, "level: {reason}")
+  }
+}
+
 const standard_output: Path = "/dev/stdout"
 const standard_error: Path = "/dev/stderr"
+
+// Where the picture goes.
+data Output { name: cli.FileOrDash, is_standard_output: Bool }
+
+// Make this before saving, which may put a new file under the name.
+fn Output.new(name: cli.FileOrDash) -> Output {
+  Output { name, is_standard_output: is_standard_output(name) }
+}
+
+fn is_standard_output(name: cli.FileOrDash) -> Bool {
+  path = name.path() else return true
+
+  // `io.save_or_print` prints for these two names even if they lead to no file, as on a system
+  // without /proc, where comparing the files would say no.
+  name.text() is "/dev/stdout" | "/dev/fd/1" or io.is_same_file(path, standard_output)
+}
+
+// Refuses a run that would write into its input. Standard error comes first, since any other
+// refusal is reported there.
+fn guard_input(options: Options) {
+  source = original.find(options.input.path())
+  if original.is_reached_by(source, standard_error) { fail Refusal.input_is_standard_error }
+  if original.is_reached_by(source, options.output.path() else standard_output) {
+    fail Refusal.input_is_output
+  }
+
+  if original.is_reached_by(source, standard_output) { fail Refusal.input_is_standard_output }
+}
+
+// Refuses a run that would replace another original.
+fn guard_output(output: Output) {
+  if output.is_standard_output { return }
+  if output.name.path() is some(path) and original.must_be_kept(path) {
+    fail Refusal.output_has_no_note(output.name)
+  }
+}
+
+fn level_input(options: Options) -> Leveled {
+  file = io.reader_or_stdin(options.input.path()).read_all()
+  panorama.level(file, options.request()) catch e {
+    if e is report.OverLimit(over) { print_report(over.misses) }
+    fail Refusal.cannot_level("{options.input}: {e}")
+  }
+}
 
 // Nothing else changes a file, and only `run` saves.
 claim never uses files except [files.read, save]
@@ -77,47 +144,34 @@ claim never uses save except [run]
 // How long a save gets to clean up after a signal. It may be waiting for a slow card.
 const signal_grace = 60s
 
-fn save(output: Path?, picture: [u8]) {
+fn save(target: Path?, picture: [u8]) {
   // A stream leaves nothing behind, and may block for good, so a signal should end that at once.
-  if is_stream(output) { return io.save_or_print(output, add => add(picture)) }
+  if is_stream(target) { return io.save_or_print(target, add => add(picture)) }
 
   // A file is written under a hidden name first, which a signal would otherwise leave behind.
   (_, received) = sockets.until_signal([:int, :term, :hup, :quit, :xcpu], signal_grace, () => {
-    io.save_or_print(output, add => add(picture))
+    io.save_or_print(target, add => add(picture))
   })
 
   if received is some(signal) { Signals.exit_with_signal(signal) }
 }
 
-fn is_stream(output: Path?) -> Bool {
-  path = output else return true
+fn is_stream(target: Path?) -> Bool {
+  path = target else return true
   io.stat(path) is some(existing) and existing.kind is not :file
 }
 
-// Ask before saving, which may put a new file under the name.
-fn is_standard_output(output: cli.FileOrDash) -> Bool {
-  path = output.path() else return true
-  output.text() is "/dev/stdout" | "/dev/fd/1" or io.is_same_file(path, standard_output)
-}
-
-fn refuse_to_replace(output: cli.FileOrDash) -> u8 {
-  io.report(
-    bad_usage,
-    "level: {output}: it has no note from an earlier leveling, so this won't replace it. Remove it, or name another output",
-  )
-}
-
-fn print_correction(applied: Correction, picture_is_printed: Bool) {
+fn print_correction(applied: Correction, output: Output) {
   spec expected = applied.as_options().bytes + ['\n']
   claim before Stderr.write(text) { text == expected }
-  claim before io.write_stdout(text) { not picture_is_printed and text == expected }
+  claim before io.write_stdout(text) { not output.is_standard_output and text == expected }
 
   // It only succeeds if a stream took the correction.
   claim if succeeds { io.write_stdout returned _ or Stderr.write returned :done }
 
   // The correction mustn't end up inside the picture.
   line = "{applied.as_options()}\n"
-  if not picture_is_printed {
+  if not output.is_standard_output {
     io.write_stdout(line)
   } else if Stderr.write(line) is :failed(reason) {
     fail io.error(standard_error, reason)
@@ -129,7 +183,18 @@ fn print_report(misses: [Miss]) {
   for line in report.lines(misses) { io.print_error(line) }
 }
 
-fn run(options: Options) -> u8 {
+fn print_outcome(leveled: Leveled, output: Output) {
+  print_report(leveled.misses)
+  for warning in leveled.warnings { Log.line("level: warning: {warning.message}") }
+  print_correction(leveled.applied, output)
+}
+
+// The run has found that what's written to `target` wouldn't end up in `source`.
+spec fn was_found_apart(source: io.Stat?, target: Path) -> Bool {
+  any original.is_reached_by(asked, path) returned false { asked == source and path == target }
+}
+
+fn run(options: Options) {
   // What's saved and what's printed come from one leveling, of what was read, as the options ask.
   claim panorama.level.calls.size <= 1
   claim never uses Stdout except [save, print_correction]
@@ -149,7 +214,7 @@ fn run(options: Options) -> u8 {
       and any panorama.level(_, _) returned leveled { identical(applied, leveled.applied) }
   }
 
-  claim if succeeds and result == 0 { save returned _ and print_correction returned _ }
+  claim if succeeds { save returned _ and print_correction returned _ }
 
   // The report is that leveling's, and comes before the correction.
   claim before print_correction(_, _) { print_report returned _ }
@@ -171,15 +236,9 @@ fn run(options: Options) -> u8 {
   claim before save(target, _) {
     any original.find(input) returned source {
       input == options.input.path()
-        and (any original.is_reached_by(asked, path) returned false {
-          asked == source and path == (target else standard_output)
-        })
-        and (any original.is_reached_by(asked, path) returned false {
-          asked == source and path == standard_output
-        })
-        and (any original.is_reached_by(asked, path) returned false {
-          asked == source and path == standard_error
-        })
+        and was_found_apart(source, target else standard_output)
+        and was_found_apart(source, standard_output)
+        and was_found_apart(source, standard_error)
     }
   }
 
@@ -187,45 +246,32 @@ fn run(options: Options) -> u8 {
   claim before save(target, _) {
     if target is some(path) {
       last is_standard_output(options.output) returned true
-        or last original.is_at(path) returned false
+        or last original.must_be_kept(path) returned false
     }
   }
 
-  (input, output) = (options.input.path(), options.output.path())
-  source = original.find(input)
-
-  // There's nowhere to say why, since the message would go into the input too.
-  if original.is_reached_by(source, standard_error) { return bad_usage }
-
-  if original.is_reached_by(source, output else standard_output) {
-    return io.report(bad_usage, "level: the output would overwrite the input")
-  }
-
-  if original.is_reached_by(source, standard_output) {
-    return io.report(bad_usage, "level: printing the correction would overwrite the input")
-  }
-
-  picture_is_printed = is_standard_output(options.output)
-  output_file = if picture_is_printed { none } else { output }
-  if output_file is some(path) and original.is_at(path) { return refuse_to_replace(options.output) }
-
-  file = io.reader_or_stdin(input).read_all()
-  leveled = panorama.level(file, options.request()) catch e {
-    if e is report.OverLimit(over) { print_report(over.misses) }
-    return io.report(bad_input, "level: {options.input}: {e}")
-  }
+  guard_input(options)
+  output = Output(options.output)
+  guard_output(output)
+  leveled = level_input(options)
 
   // Reading and leveling take a while, so a file may have been put there since.
-  if output_file is some(path) and original.is_at(path) { return refuse_to_replace(options.output) }
-  save(output, leveled.file)
-
-  print_report(leveled.misses)
-  for warning in leveled.warnings { Log.line("level: warning: {warning.message}") }
-  print_correction(leveled.applied, picture_is_printed)
-  0
+  guard_output(output)
+  save(output.name.path(), leveled.file)
+  print_outcome(leveled, output)
 }
 
 fn main() -> u8 {
+  // A run that's refused, or that fails, never exits with 0.
+  claim if result == 0 { run never failed _ }
+
   options = cli.read<Options>("level", reject_repeats: true) catch e { return cli.report(e) }
-  run(options) catch e { io.report(io_failure, "level: {e}") }
+  run(options) catch e {
+    return match e {
+      Refusal(refusal) => refusal.report()
+      io.Error(reason) => io.report(io_failure, "level: {reason}")
+    }
+  }
+
+  0
 }

@@ -22,8 +22,9 @@ pub fn is_reached_by(source: io.Stat?, target: Path) -> Bool {
     and written.is_same_file(input)
 }
 
-// Whether `path` leads to a regular file that isn't empty and has no note.
-pub fn is_at(path: Path) -> Bool {
+// Whether the file at `path` mustn't be replaced, since it may be an original. That's so of any
+// regular file that isn't empty and has no note.
+pub fn must_be_kept(path: Path) -> Bool {
   claim if succeeds and not result {
     any io.stat(asked) returned found {
       asked == path
