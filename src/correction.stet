@@ -48,6 +48,20 @@ fn Correction.to_source(self) -> space.Mat3<F64> { space.Mat3.from_quat(@rotatio
 // The direction in the source that points straight up in the output.
 pub fn Correction.up(self) -> Ray { @to_source().apply(vectors.vec3(0, 1, 0)) }
 
+// A millionth of a degree is short to print, and is under 0.01 pixels at a width of a million.
+// Adding 0 turns -0 into 0.
+fn rounded_degrees(angle: F64) -> Degrees {
+  Degrees.of(angle.to_degrees().round_to(6) + 0.0) else panic("the angle of a ray is finite")
+}
+
+// The correction that makes this direction of the source point straight up.
+pub fn Correction.from_up(up: Ray) -> Correction {
+  Correction {
+    pitch: rounded_degrees((-up.z).atan2(up.xy().length())),
+    roll: rounded_degrees((-up.x).atan2(up.y)),
+  }
+}
+
 // Returns the point of the source that the output shows at `point`.
 pub fn Correction.origin(self, view: Sphere, point: Point) -> Point {
   view.point_on(@to_source().apply(view.ray_through(point)))

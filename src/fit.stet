@@ -1,7 +1,6 @@
 // Works out the correction that best fits any number of points and upright edges.
 import vectors
 import ./correction { Correction }
-import ./horizon
 import ./image { Point }
 import ./least_squares
 import ./mark { Mark }
@@ -49,11 +48,9 @@ fn solve(view: Sphere, marks: [Mark]) -> least_squares.Solution {
   least_squares.solve(marks.map(given => normal_bits(view, given)).sorted().map(from_bits))
 }
 
-// The upper side is taken for the sky. A horizon through the poles has no upper side.
 fn fit_from(solution: least_squares.Solution) -> Fit {
-  axis = solution.direction
-  up = if axis.y < 0 { axis * -1.0 } else { axis }
-  Fit { correction: horizon.upright(up), firmness: solution.firmness }
+  up = mark.skyward(solution.direction)
+  Fit { correction: Correction.from_up(up), firmness: solution.firmness }
 }
 
 // Every mark is in the picture, no edge's ends are the same or opposite, to within a billionth of a
@@ -72,14 +69,9 @@ pub fn best(view: Sphere, marks: [Mark]) -> Fit {
   claim succeeds == are_usable(view, marks)
   claim if succeeds { identical(result, fit_from(solve(view, marks))) }
 
+  for given in marks { mark.check_inside(view, given.points()) }
   for given in marks {
-    if given.points().first_where(point => not view.contains(point)) is some(point) {
-      fail horizon.Problem.outside(point, view)
-    }
-  }
-
-  for given in marks {
-    if given is :upright(first, second) and given.normal(view).length() < horizon.min_sine {
+    if given is :upright(first, second) and given.normal(view).length() < mark.min_sine {
       fail Problem.bad_ends(first, second)
     }
   }

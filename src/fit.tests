@@ -65,7 +65,7 @@ test "the firmness is the least growth when up is tipped onto the horizon" (draw
   // Each point of the output's middle row is made the up direction in turn.
   tipped = List.filled_by(180, column => {
     up = degrees.ray_through(found.correction.origin(degrees, Point { x: F64(column), y: 89.5 }))
-    model.squared_errors(180, horizon.upright(up), marks)
+    model.squared_errors(180, Correction.from_up(up), marks)
   })
 
   // Being half a degree from the best of those adds at most 4 sin²(0.5°), which is 0.000305.
@@ -126,7 +126,11 @@ test "an edge may be very short, or end at a pole" {
 test "a mark that's outside is reported first, then bad ends, then an unsettled horizon" {
   (dot, far) = (edge(5, 5, 5, 5), Point { x: 5, y: 179.6 })
   outside: Mark = each(:point(far), :upright(far, far), :upright(Point { x: 5, y: 5 }, far))
-  expect best(degrees, [dot, outside, point(-1, 0)]) fails horizon.Problem.outside(far, degrees)
+  expect best(degrees, [dot, outside, point(-1, 0)]) fails mark.Outside {
+    point: far,
+    view: degrees,
+  }
+
   expect best(degrees, [point(5, -0.5), dot]) fails Problem.bad_ends(_, _)
   expect best(degrees, [point(5, -0.5)]) fails Problem.unsettled
 }

@@ -1,14 +1,14 @@
 // Works out the correction from two points that the user marked on the horizon.
-import ./correction { Correction, Degrees }
+import ./correction { Correction }
 import ./image { Point }
+import ./mark
 import ./sphere { Ray, Sphere }
 
-pub type Problem = outside(Point, Sphere) | same_place | opposite | through_poles
+pub type Problem = same_place | opposite | through_poles
 
 pub Problem is Shown {
   fn text(self) -> LogLine {
     match self {
-      :outside(mark, view) => "the point {mark.x},{mark.y} is outside the picture, which is {i128(view.height) * 2}x{view.height}"
       :same_place => "both points are in the same place, so many horizons pass through them"
       :opposite => "the points are exactly opposite, so many horizons pass through them. Mark two that are about a quarter of the width apart"
       :through_poles => "the horizon through these points runs through the poles, so either side could be the sky. Mark other points, or give the angles with --pitch and --roll"
@@ -16,10 +16,7 @@ pub Problem is Shown {
   }
 }
 
-// Below this, the sine of the angle between two rays is mostly rounding error.
-pub const min_sine = 1e-9
-
-// Whether the marks are in one column or half the width apart, or either is on the top or bottom
+// Whether the points are in one column or half the width apart, or either is on the top or bottom
 // edge, to within a millionth of a pixel.
 fn runs_through_poles(view: Sphere, left: Point, right: Point) -> Bool {
   height = F64(view.height)
@@ -34,45 +31,30 @@ fn runs_through_poles(view: Sphere, left: Point, right: Point) -> Bool {
     or [left.y, right.y].any(y => y.is_near(-0.5, tolerance) or y.is_near(height - 0.5, tolerance))
 }
 
-// Working from left to right keeps the order that the marks were given in out of the rounding.
+// Working from left to right keeps the order that the points were given in out of the rounding.
 fn left_to_right(first: Point, second: Point) -> (Point, Point) {
   if second.x < first.x { (second, first) } else { (first, second) }
 }
 
-// Returns the direction that's straight up from the horizon through both marks.
+// Returns the direction that's straight up from the horizon through both points.
 fn zenith(view: Sphere, left: Point, right: Point) -> Ray {
   (left_ray, right_ray) = (view.ray_through(left), view.ray_through(right))
   normal = left_ray.cross(right_ray)
-  if normal.length() < min_sine {
+  if normal.length() < mark.min_sine {
     fail if left_ray.dot(right_ray) > 0 { Problem.same_place } else { Problem.opposite }
   }
 
-  // The upper side is taken for the sky, and a horizon through the poles has no upper side.
   if runs_through_poles(view, left, right) { fail Problem.through_poles }
-  if normal.y < 0 { normal * -1.0 } else { normal }
+  mark.skyward(normal)
 }
 
-// Whether the marks are so close, or so nearly opposite, that a slip in placing one tilts the
+// Whether the points are so close, or so nearly opposite, that a slip in placing one tilts the
 // horizon by over ten times as much.
 pub fn is_shaky(view: Sphere, first: Point, second: Point) -> Bool {
   view.ray_through(first).cross(view.ray_through(second)).length() < 0.1
 }
 
-// A millionth of a degree is short to print, and is under 0.01 pixels at a width of a million.
-// Adding 0 turns -0 into 0.
-fn rounded_degrees(radians: F64) -> Degrees {
-  Degrees.of(radians.to_degrees().round_to(6) + 0.0) else panic("the angle of a ray is finite")
-}
-
-// The correction that makes this direction point straight up.
-pub fn upright(up: Ray) -> Correction {
-  Correction {
-    pitch: rounded_degrees((-up.z).atan2(up.xy().length())),
-    roll: rounded_degrees((-up.x).atan2(up.y)),
-  }
-}
-
-// Both marks are in the picture, they're neither the same nor opposite, to within a billionth of a
+// Both points are in the picture, they're neither the same nor opposite, to within a billionth of a
 // radian, and their horizon misses the poles.
 pub spec fn are_usable(view: Sphere, first: Point, second: Point) -> Bool {
   (left, right) = left_to_right(first, second)
@@ -87,15 +69,12 @@ pub fn correction_through(view: Sphere, first: Point, second: Point) -> Correcti
   claim if succeeds { levels(result, view, first) and levels(result, view, second) }
   claim if succeeds {
     (left, right) = left_to_right(first, second)
-    identical(result, upright(zenith(view, left, right)))
+    identical(result, Correction.from_up(zenith(view, left, right)))
   }
 
-  for mark in [first, second] {
-    if not view.contains(mark) { fail Problem.outside(mark, view) }
-  }
-
+  mark.check_inside(view, [first, second])
   (left, right) = left_to_right(first, second)
-  found = upright(zenith(view, left, right))
+  found = Correction.from_up(zenith(view, left, right))
 
   // Proofs can't see through the trigonometry, so the promise is checked on every call.
   if not (levels(found, view, first) and levels(found, view, second)) {
@@ -105,15 +84,15 @@ pub fn correction_through(view: Sphere, first: Point, second: Point) -> Correcti
   found
 }
 
-// Whether the output's middle row shows a point that's within half a pixel of the mark.
+// Whether the output's middle row shows a spot that's within half a pixel of the point.
 // `destination` says where to look, and `origin`, which the picture is made by, confirms it.
-pub fn levels(found: Correction, view: Sphere, mark: Point) -> Bool {
-  landing = found.destination(view, mark)
+pub fn levels(found: Correction, view: Sphere, point: Point) -> Bool {
+  landing = found.destination(view, point)
   shown = found.origin(view, Point { x: landing.x, y: view.center().y })
-  landing.y.is_near(view.center().y, 0.5) and view.distance(shown, mark) <= 0.5
+  landing.y.is_near(view.center().y, 0.5) and view.distance(shown, point) <= 0.5
 }
 
-// Swapping the marks changes neither whether they're accepted, nor the correction.
+// Swapping the points changes neither whether they're accepted, nor the correction.
 pub proof fn order_is_ignored(view: Sphere, first: Point, second: Point) {
   claim are_usable(view, first, second) == are_usable(view, second, first)
   claim if correction_through(view, first, second) returns given
@@ -121,7 +100,7 @@ pub proof fn order_is_ignored(view: Sphere, first: Point, second: Point) {
     identical(swapped, given)
   }
 
-  // left_to_right can only tie for marks in one column, and those are refused either way round.
+  // left_to_right can only tie for points in one column, and those are refused either way round.
   if view.contains(first) and view.contains(second) and first.x == second.x {
     prove second.x - first.x == 0 and first.x - second.x == 0
     prove runs_through_poles(view, first, second) and runs_through_poles(view, second, first)

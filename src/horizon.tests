@@ -18,8 +18,9 @@ test "a level horizon needs no correction" {
 
 test "points outside the picture are refused" {
   (x, y) = each((-0.6, 5.0), (359.6, 5.0), (5.0, -0.6), (5.0, 179.6), (1e300, 5.0))
-  expect through(180, x, y, 50, 50) fails Problem.outside(Point { x, y }, Sphere { height: 180 })
-  expect through(180, 50, 50, x, y) fails Problem.outside(Point { x, y }, Sphere { height: 180 })
+  (point, view) = (Point { x, y }, Sphere { height: 180 })
+  expect through(180, x, y, 50, 50) fails mark.Outside { point: point, view: view }
+  expect through(180, 50, 50, x, y) fails mark.Outside { point: point, view: view }
 }
 
 test "points that don't settle the horizon are refused" {
@@ -77,18 +78,18 @@ test "the check at run time allows half a pixel, and no more" {
   (rows_off, is_level) =
     each((0.0, true), (0.499, true), (-0.499, true), (0.501, false), (-0.501, false))
 
-  // A pitch of a quarter of a row brings this mark to `rows_off` below the middle.
-  mark = Point { x: F64(height) - 0.5, y: F64(height - 1) / 2 + 0.25 + rows_off }
-  expect levels(Correction { pitch: 45 / F64(height), roll: 0 }, view, mark) == is_level
+  // A pitch of a quarter of a row brings this point to `rows_off` below the middle.
+  point = Point { x: F64(height) - 0.5, y: F64(height - 1) / 2 + 0.25 + rows_off }
+  expect levels(Correction { pitch: 45 / F64(height), roll: 0 }, view, point) == is_level
 }
 
 fn expect_leveled(height: Int, first: Point, second: Point) {
   view = Sphere { height }
   found = correction_through(view, first, second)
-  for mark in [first, second] {
-    landing = found.destination(view, mark)
+  for point in [first, second] {
+    landing = found.destination(view, point)
     expect landing.y.is_near(F64(height - 1) / 2, 0.01)
-    expect view.distance(found.origin(view, landing), mark) < 1e-6
+    expect view.distance(found.origin(view, landing), point) < 1e-6
   }
 }
 
@@ -112,12 +113,12 @@ test "any two pixels end up on the middle row, unless they don't settle the hori
   }
 }
 
-test "a mark at a pole, in the other's column or half the width from it is refused" {
+test "a point at a pole, in the other's column or half the width from it is refused" {
   (x, y) = each((10.0, -0.5), (359.5, 179.5), (89.5, 20.0), (269.5, 99.001))
   expect through(180, 89.5, 80, x, y) fails Problem.through_poles
 }
 
-test "marks near a pole, on the seam, almost in one column or almost opposite are leveled" {
+test "points near a pole, on the seam, almost in one column or almost opposite are leveled" {
   (x, y) = each(
     (10.0, -0.499),
     (359.5, 179.499),
@@ -129,7 +130,7 @@ test "marks near a pole, on the seam, almost in one column or almost opposite ar
   expect_leveled(180, Point { x: 89.5, y: 80 }, Point { x, y })
 }
 
-test "marks that are a hair from the same or opposite are refused or leveled, at any size" (
+test "points that are a hair from the same or opposite are refused or leveled, at any size" (
   extra_rows: u16,
   at: [u16; 2],
   slip: [i8; 2],
@@ -148,7 +149,7 @@ test "marks that are a hair from the same or opposite are refused or leveled, at
   // A billionth of a radian is under a ten-thousandth of a row at these heights.
   apart = view.distance(first, second)
 
-  // How far the marks are from a horizon through the poles. Rounding adds under 1e-10 to that.
+  // How far the points are from a horizon through the poles. Rounding adds under 1e-10 to that.
   columns = (first.x - second.x).floor_mod(height)
   miss = min(
     min(columns, height - columns),
@@ -165,19 +166,22 @@ test "marks that are a hair from the same or opposite are refused or leveled, at
   expect miss > 1e-6
 }
 
-test "the marks' order doesn't matter, and the sky stays on top" (columns: [u8; 2], rows: [u8; 2]) {
+test "the points' order doesn't matter, and the sky stays on top" (
+  columns: [u8; 2],
+  rows: [u8; 2],
+) {
   (x1, x2) = (F64(columns[0]), F64(columns[1]) + 0.5)
   found = through(256, x1, F64(rows[0]), x2, F64(rows[1]))
   expect found == through(256, x2, F64(rows[1]), x1, F64(rows[0]))
   expect found.pitch.abs() <= 90 and found.roll.abs() <= 90
 }
 
-// The correction as it's printed, or the reason for refusing the marks.
+// The correction as it's printed, or the reason for refusing the points.
 fn outcome(view: Sphere, first: Point, second: Point) -> Text {
   correction_through(view, first, second).as_options() catch problem { "{problem}" }
 }
 
-// Every pixel's center, edges and corners, so that each way for two marks to line up is there.
+// Every pixel's center, edges and corners, so that each way for two points to line up is there.
 fn half_pixels(view: Sphere) -> List<Point> {
   columns = 4 * view.height + 1
   List.filled_by(columns * (2 * view.height + 1), at => {
@@ -185,11 +189,11 @@ fn half_pixels(view: Sphere) -> List<Point> {
   })
 }
 
-test "swapping any two marks on a small picture changes nothing" {
+test "swapping any two points on a small picture changes nothing" {
   view = Sphere { height: each(1..=4) }
-  marks = half_pixels(view)
-  for first in marks {
-    for second in marks {
+  points = half_pixels(view)
+  for first in points {
+    for second in points {
       expect outcome(view, first, second) == outcome(view, second, first)
     }
   }
@@ -211,7 +215,7 @@ type Column = Int where 0 <= it < 30
 // Nearer to the poles, a dot is so narrow that it can fall between the output's pixels.
 type Row = Int where 6 <= it < 24
 
-test "dots that are painted at the marks show up on the output's middle row" (
+test "dots that are painted at the points show up on the output's middle row" (
   left: Column,
   gap: Column,
   red_row: Row,

@@ -1,4 +1,4 @@
-// What the user can mark in a picture, and how far a mark is from level.
+// What the user can mark in a picture, and the rules that all marks share.
 import ./image { Point }
 import ./sphere { Ray, Sphere }
 
@@ -37,6 +37,34 @@ pub fn Mark.normal(self, view: Sphere) -> Ray {
 fn in_fixed_order(first: Point, second: Point) -> (Point, Point) {
   is_swapped = (second.x.bits(), second.y.bits()) < (first.x.bits(), first.y.bits())
   if is_swapped { (second, first) } else { (first, second) }
+}
+
+// A refusal for a point, or an edge's end, that isn't in the picture.
+pub data Outside { point: Point, view: Sphere }
+
+pub Outside is Shown {
+  fn text(self) -> LogLine {
+    "the point {@point.x},{@point.y} is outside the picture, which is {i128(@view.height) * 2}x{@view.height}"
+  }
+}
+
+// Fails for the first of the points that's outside.
+pub fn check_inside(view: Sphere, points: [Point]) {
+  claim succeeds == every point in points { view.contains(point) }
+
+  for point in points {
+    if not view.contains(point) { fail Outside { point, view } }
+  }
+}
+
+// Below this, the sine of the angle between two rays is mostly rounding error, so their points
+// count as the same or opposite.
+pub const min_sine = 1e-9
+
+// Marks give the axis of their horizon, but not which end of it is up. The upper end is taken for
+// the sky. A horizon through the poles has no upper end, so refuse that first.
+pub fn skyward(axis: Ray) -> Ray {
+  if axis.y < 0 { axis * -1.0 } else { axis }
 }
 
 // The same mark, though an edge's ends may be swapped.
