@@ -2,6 +2,7 @@
 import ./correction { Correction }
 import ./fit
 import ./horizon
+import ./image { Point }
 import ./mark { Mark }
 import ./note
 import ./ppm
@@ -47,24 +48,54 @@ spec fn are_usable(view: Sphere, marks: [Mark]) -> Bool {
   fit.are_usable(view, marks)
 }
 
+// A steep correction from marks gets that warning once, after any other, and nothing else does.
+spec fn is_warned_if_steep(request: Request, applied: Correction, warnings: [Warning]) -> Bool {
+  if request is :marks(_, _) and applied.is_steep() {
+    warnings.find(:steep) == warnings.size - 1
+  } else {
+    not warnings.has(:steep)
+  }
+}
+
+// The correction that a request comes to, and what the user is told about it.
+data Choice { correction: Correction, misses: List<Miss>, warnings: List<Warning> }
+
 // Two points alone have a horizon that goes through both. Any other marks are fitted.
-fn correction_for(
-  view: Sphere,
-  marks: [Mark],
-  max_miss: Limit?,
-) -> (Correction, List<Miss>, List<Warning>) {
-  if marks is [:point(first), :point(second)] {
-    through = horizon.correction_through(view, first, second)
-    return (through, [], if horizon.is_shaky(view, first, second) { [:close_points] } else { [] })
+fn choose(view: Sphere, request: Request) -> Choice {
+  claim if succeeds {
+    is_warned_if_steep(request, result.correction, result.warnings)
   }
 
+  match request {
+    :angles(asked) => Choice { correction: asked, misses: [], warnings: [] }
+    :marks([:point(first), :point(second)], _) => choose_through(view, first, second)
+    :marks(marks, max_miss) => choose_fit(view, marks, max_miss)
+  }
+}
+
+fn choose_through(view: Sphere, first: Point, second: Point) -> Choice {
+  through = horizon.correction_through(view, first, second)
+  doubt: Warning? = if horizon.is_shaky(view, first, second) { :close_points } else { none }
+  Choice { correction: through, misses: [], warnings: warnings_for(through, doubt) }
+}
+
+fn choose_fit(view: Sphere, marks: [Mark], max_miss: Limit?) -> Choice {
   found = fit.best(view, marks)
   misses = report.measure(view, found.correction, marks)
   if max_miss is some(limit) and not misses.all(miss => miss.rows <= limit) {
     fail report.OverLimit { misses, limit }
   }
 
-  (found.correction, misses, if found.is_shaky() { [:shaky_fit] } else { [] })
+  doubt: Warning? = if found.is_shaky() { :shaky_fit } else { none }
+  Choice { correction: found.correction, misses, warnings: warnings_for(found.correction, doubt) }
+}
+
+// The warnings for a correction from marks: any doubt about the marks, and then a steep tilt.
+fn warnings_for(found: Correction, doubt: Warning?) -> List<Warning> {
+  var warnings = List<Warning>()
+  if doubt is some(warning) { warnings.push(warning) }
+  if found.is_steep() { warnings.push(:steep) }
+  warnings
 }
 
 pub fn level(take file: List<u8>, request: Request) -> Leveled {
@@ -124,14 +155,7 @@ pub fn level(take file: List<u8>, request: Request) -> Leveled {
     every miss in result.misses { miss.rows <= limit }
   }
 
-  // A steep correction from marks gets that warning once, after any other, and nothing else does.
-  claim if succeeds {
-    if request is :marks(_, _) and result.applied.is_steep() {
-      result.warnings.find(:steep) == result.warnings.size - 1
-    } else {
-      not result.warnings.has(:steep)
-    }
-  }
+  claim if succeeds { is_warned_if_steep(request, result.applied, result.warnings) }
 
   // A picture is refused for its shape exactly when that's wrong, and the failure has its size.
   claim if ppm.read_header(old file) returns given {
@@ -182,12 +206,8 @@ pub fn level(take file: List<u8>, request: Request) -> Leveled {
   // height may be one at which no correction could be accurate to half a pixel.
   source = ppm.read_raster(header, file[header.size..])
 
-  var (applied, misses, warnings) = match request {
-    :angles(asked) => (asked, [], [])
-    :marks(marks, max_miss) => correction_for(Sphere { height: header.height }, marks, max_miss)
-  }
-
-  if request is :marks(_, _) and applied.is_steep() { warnings.push(:steep) }
+  Choice { correction: applied, misses, warnings } =
+    choose(Sphere { height: header.height }, request)
 
   // A zero correction gives the file back byte for byte, so it gets no note.
   if applied.is_zero() { return Leveled { file, applied, misses, warnings } }
@@ -232,13 +252,13 @@ proof fn correction_ignores_order(
   max_miss: Limit?,
 ) {
   require mark.is_reordering(marks, flipped, shuffled)
-  claim if correction_for(view, marks, max_miss) returns _ {
-    correction_for(view, shuffled, max_miss) never fails _
+  claim if choose(view, :marks(marks, max_miss)) returns _ {
+    choose(view, :marks(shuffled, max_miss)) never fails _
   }
 
-  claim if correction_for(view, marks, max_miss) returns given
-      and correction_for(view, shuffled, max_miss) returns reordered {
-    identical(reordered.0, given.0)
+  claim if choose(view, :marks(marks, max_miss)) returns given
+      and choose(view, :marks(shuffled, max_miss)) returns reordered {
+    identical(reordered.correction, given.correction)
   }
 
   permutation_size(shuffled, flipped)
