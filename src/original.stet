@@ -47,6 +47,8 @@ fn has_note(path: Path) -> Bool {
 
   var file = io.reader(path)
   loop {
+    // Each try searches from the start again, so doubling what's read keeps the work in proportion
+    // to the header's size. The 1 gets it going when nothing has been read yet.
     wanted = 2 * file.buffered().size + 1
     has_ended = file.fill(wanted) < wanted
     if note.is_in(file.buffered()) is some(answer) { return answer }

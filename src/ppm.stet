@@ -20,6 +20,9 @@ pub data Header {
   height: Extent,
   maxval: Maxval,
   size: Size,  // in bytes, up to the first sample
+
+  // Whether its last byte is a CR. This only matters for a P6, where an LF that comes next could be
+  // either the first sample or the rest of a CR LF.
   ends_in_cr: Bool,
 }
 
@@ -192,12 +195,17 @@ pub fn read_raster(header: Header, raster: [u8]) -> Image {
   Image(header.width, header.height, header.maxval, pixels)
 }
 
-fn read_raw(raster: [u8], count: Extent, sample_size: SampleSize, follows_cr: Bool) -> List<Pixel> {
+fn read_raw(
+  raster: [u8],
+  count: Extent,
+  sample_size: SampleSize,
+  header_ends_in_cr: Bool,
+) -> List<Pixel> {
   claim if succeeds { result.size == count }
   spec end = 3 * count * sample_size
   claim succeeds
     == (end <= raster.size
-      and not (follows_cr and raster.get(0) == '\n' and end < raster.size)
+      and not (header_ends_in_cr and raster.get(0) == '\n' and end < raster.size)
       and every at in end..raster.size { format.is_space(raster[at]) })
   claim if succeeds {
     every index in 0..3 * count {
@@ -209,7 +217,7 @@ fn read_raw(raster: [u8], count: Extent, sample_size: SampleSize, follows_cr: Bo
   size = count * 3 * sample_size
 
   // With a byte to spare, nothing says whether the LF ends the header or starts the first pixel.
-  if follows_cr and raster[0] == '\n' and size < raster.size { fail Problem.crlf_header }
+  if header_ends_in_cr and raster[0] == '\n' and size < raster.size { fail Problem.crlf_header }
   if raster.skip(size, whitespace) < raster.size { fail Problem.extra_data }
   List.filled_by(count, index => [
     raw_sample(raster, 3 * index, sample_size),

@@ -84,7 +84,8 @@ proof fn one_more_number(text: [u8], count: Int, value: u16, space: u8, longer: 
   prove format.blanks_end(longer, text.size) == text.size
 }
 
-// The text has the samples of the first `done` pixels, and nothing else.
+// The text has the samples of the first `done` pixels, and nothing else. It starts with the first
+// sample's digit, since any blank before that would be read as part of a P3's header.
 spec fn lists_pixels(text: [u8], pixels: [Pixel], done: Int) -> Bool {
   0 <= done <= pixels.size
     and (done == 0 or text.get(0) is some('0'..='9'))
