@@ -26,6 +26,11 @@ fn expect_refusal(arguments: Str, exit_code: Int, message: Str) {
   expect read_file("out") is none
 }
 
+fn expect_usage_error(arguments: Str) {
+  expect run_command(arguments).exit_code == 2
+  expect read_file("out") is none
+}
+
 // Comparing the whole files wouldn't do, since a note alone makes them differ.
 fn has_other_pixels(name: Str, original: Str) -> Bool {
   saved = read_file_bytes(name) else return false
@@ -181,7 +186,7 @@ test "a picture that isn't twice as wide as high is refused, with its size" with
   })
 }
 
-test "a height that's too large to double is refused like any other" with scenarios {
+test "a height that's too large to double is refused as a wrong shape" with scenarios {
   with_tool(() => {
     write_file("in", "P6 2 9223372036854775807 255\nabc")
     expect_refusal(
@@ -217,7 +222,7 @@ test "a damaged or missing file is refused" with scenarios {
   })
 }
 
-test "each kind of damage is named" with scenarios {
+test "each kind of damage to a picture is named" with scenarios {
   (file, reason) = each(
     ("GIF89a", "it isn't a PPM picture, which starts with P6 or P3"),
     ("P6 2 1", "its header doesn't give a width, a height and a maximum value"),
@@ -280,10 +285,7 @@ test "CR LF is fine where it leaves no doubt about the first pixel" with scenari
 
 test "a correction has to be given, as numbers" with scenarios {
   options = each("", "--pitch nan", "--roll inf", "--roll 1e999", "--pitch up")
-  with_tool(() => {
-    expect run_command("in out {options}").exit_code == 2
-    expect read_file("out") is none
-  })
+  with_tool(() => expect_usage_error("in out {options}"))
 }
 
 test "an angle or a limit that's given twice is refused, even with equal values" with scenarios {
@@ -304,10 +306,7 @@ test "an angle or a limit that's given twice is refused, even with equal values"
 
 test "--horizon takes two points, and no angles" with scenarios {
   options = each("1,0", "1 0", "1,0 2,", "1,0 2,0,0", "1,0 nan,0", "1,0 2,0 --pitch 0")
-  with_tool(() => {
-    expect run_command("in out --horizon {options}").exit_code == 2
-    expect read_file("out") is none
-  })
+  with_tool(() => expect_usage_error("in out --horizon {options}"))
 }
 
 test "points that can't be used are refused" with scenarios {
@@ -398,10 +397,7 @@ test "--point takes one point and --upright two, and neither goes with angles" w
     "--point 1,0 --pitch 0",
     "--roll 0 --upright 1,0 1,1",
   )
-  with_tool(() => {
-    expect run_command("in out {options}").exit_code == 2
-    expect read_file("out") is none
-  })
+  with_tool(() => expect_usage_error("in out {options}"))
 }
 
 // A picture of 36x18, so that a pixel is 10 degrees.
@@ -492,7 +488,7 @@ test "a typo that tips the picture far over gets a warning, though it passes --m
   })
 }
 
-test "so do two points alone that tip it far over" with scenarios {
+test "two points alone that tip the picture far over get the steep warning" with scenarios {
   with_tool(() => {
     write_file("in", "P6\n8 4\n255\n{"abc".repeat(32)}")
     expect run_command("in out --horizon 2,2.25 4,1.1")
@@ -500,7 +496,7 @@ test "so do two points alone that tip it far over" with scenarios {
   })
 }
 
-test "any marks get that warning exactly when they're used and tilt by over 20 degrees" (
+test "marks get the steep warning exactly when they're used and tilt by over 20 degrees" (
   first: model.Drawn,
   second: model.Drawn,
   others: List<model.Drawn>,
@@ -524,7 +520,8 @@ test "any marks get that warning exactly when they're used and tilt by over 20 d
   })
 }
 
-test "a tilt of exactly 20 degrees gets no warning, and the least bit more does" with scenarios {
+test "a tilt of exactly 20 degrees gets no steep warning, and the least bit more does"
+    with scenarios {
   (marks, printed, is_steep) = each(
     ("17.5,10.5 26.5,8.5", "--pitch 20 --roll 0", false),
     ("17.5,6.5 26.5,8.5", "--pitch -20 --roll 0", false),
@@ -541,7 +538,7 @@ test "a tilt of exactly 20 degrees gets no warning, and the least bit more does"
   })
 }
 
-test "that warning comes after any other and before the correction, and only after a save"
+test "the steep warning follows a save and any other warning, and comes before the correction"
     with scenarios {
   marks = "--point 20,13 --upright 21,8 21.05,8.3"
   with_letters(() => {
@@ -600,10 +597,7 @@ test "--max-miss needs marks, and a finite number that isn't negative" with scen
     "--max-miss 1 --pitch 0",
     "--horizon 0,0 1,0 --max-miss {each("-0.001", "inf", "nan", "1e999", "few", "")}",
   )
-  with_tool(() => {
-    expect run_command("in out {options}").exit_code == 2
-    expect read_file("out") is none
-  })
+  with_tool(() => expect_usage_error("in out {options}"))
 }
 
 const unsettled = "the marks don't settle the horizon, since many fit them equally well. Add points or edges in other directions"
@@ -679,7 +673,7 @@ test "the printed angles are the given ones, to the last digit" (asked: Correcti
   expect_repeated(asked)
 }
 
-test "so are the longest ones" with scenarios {
+test "the angles with the most digits are printed in full" with scenarios {
   expect_repeated(Correction { pitch: each(5e-324, -0.0, 0.1 + 0.2), roll: -F64.max_value() })
 }
 
