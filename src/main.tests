@@ -1,7 +1,10 @@
-// These tests run the real main on a simulated machine.
+// Tests of the whole command, which run the real main on a simulated machine. Those here are about
+// the command line and the printed correction. The others are in main_pictures.tests,
+// main_marks.tests and main_files.tests.
 import server/scenarios { CommandResult, read_file, read_file_bytes, run_command, write_file }
-
 import ./ppm
+
+// The sample pictures, marks and helpers that all those tests share.
 
 pub const small = "P6\n# shot 7\n4 2\n255\naaabbbcccdddeeefffggghhh"
 
@@ -11,17 +14,34 @@ pub fn upside_down(roll: Int) -> Text {
   "P6\n# shot 7\n# leveled --pitch 0 --roll {roll}\n4 2\n255\nhhhgggfffeeedddcccbbbaaa"
 }
 
+// A picture of 36x18, so that a pixel is 10 degrees.
+pub fn letters() -> Text {
+  alphabet = "ABCDEFGHIJKLMNOPQRSTUVWXYZ".repeat(2)
+  pixels = List.filled_by(36 * 18, at => {
+    "{alphabet[at % 36..][..2]}{alphabet[at / 36..][..1].lower_ascii()}"
+  })
+
+  "P6\n36 18\n255\n{pixels.join("")}"
+}
+
+pub const five_points = "--horizon 2.9,7.1 10,8 --horizon 16.8,9.6 24,9.7 --point 31,11"
+
+pub const steep_warning =
+  "level: warning: the marks give a steep tilt, of more than 20 degrees, so check them for a typo\n"
+
 pub fn with_tool(scene: fn()) {
   scenarios.run(main, autostart: false, files: [("in", small)], scene)
 }
 
-pub fn expect_refusal(arguments: Str, exit_code: Int, message: Str) {
-  expect run_command(arguments) == CommandResult { exit_code, stderr: "level: {message}\n" }
-  expect read_file("out") is none
+pub fn with_letters(scene: fn()) {
+  with_tool(() => {
+    write_file("in", letters())
+    scene()
+  })
 }
 
-fn expect_usage_error(arguments: Str) {
-  expect run_command(arguments).exit_code == 2
+pub fn expect_refusal(arguments: Str, exit_code: Int, message: Str) {
+  expect run_command(arguments) == CommandResult { exit_code, stderr: "level: {message}\n" }
   expect read_file("out") is none
 }
 
@@ -30,6 +50,8 @@ pub fn has_other_pixels(name: Str, original: Str) -> Bool {
   saved = read_file_bytes(name) else return false
   not saved.ends_with(original[ppm.read_header(original).size..])
 }
+
+// A run saves the picture, and prints a correction that can be used again.
 
 test "saves the leveled picture, and prints the correction" with scenarios {
   with_tool(() => {
@@ -43,308 +65,6 @@ test "in a pipeline, the correction goes to standard error" with scenarios {
     expect run_command("- - --roll 180", input: small)
       == CommandResult { stdout: upside_down(180), stderr: "--pitch 0 --roll 180\n" }
   })
-}
-
-test "a plain picture stays plain" with scenarios {
-  with_tool(() => {
-    write_file("in", "P3\n2 1\n1000\n1 2 3 400 500 1000\n")
-    expect run_command("in out --roll 180").exit_code == 0
-    expect read_file("out")
-      == "P3\n# leveled --pitch 0 --roll 180\n2 1\n1000\n400 500 1000\n1 2 3\n"
-  })
-}
-
-test "a plain picture's samples are blended, up to its maximum value" with scenarios {
-  with_tool(() => {
-    expect run_command(
-      "- - --pitch 30",
-      input: "P3\n4 2\n1000\n0 1000 7\n130 870 41\n260 740 303\n390 610 999\n520 480 256\n650 350 12\n780 220 700\n910 90 555\n",
-    )
-      == CommandResult {
-        stdout: "P3\n# leveled --pitch 30 --roll 0\n4 2\n1000\n52 948 21\n285 715 86\n379 621 356\n338 662 721\n437 563 258\n598 402 110\n832 168 642\n718 282 605\n",
-        stderr: "--pitch 30 --roll 0\n",
-      }
-  })
-}
-
-test "a plain picture keeps all that comes before its first sample, but no later comment"
-    with scenarios {
-  note = "# leveled --pitch 0 --roll 180\n"
-  (file, turned) = each(
-    ("P3\n2 1\n255\n# (c) Ann\n1 2 3\n4 5 6\n", "P3\n{note}2 1\n255\n# (c) Ann\n4 5 6\n1 2 3\n"),
-    ("P3\n2 1\n255 # max\n1 2 3\n4 5 6 # end\n", "P3\n{note}2 1\n255 # max\n4 5 6\n1 2 3\n"),
-    (
-      "P3\r\n2 1\r\n255 # max\r\n# (c) Ann\r\n1 2 3\r\n# right\r\n4 5 6\r\n",
-      "P3\r\n{note}2 1\r\n255 # max\r\n# (c) Ann\r\n4 5 6\n1 2 3\n",
-    ),
-  )
-  with_tool(() => {
-    write_file("in", file)
-    expect run_command("in - --roll 180")
-      == CommandResult { stdout: turned, stderr: "--pitch 0 --roll 180\n" }
-  })
-}
-
-test "the correction is noted right before the width, as it's printed" with scenarios {
-  (file, options, noted) = each(
-    ("P6\n2 1\n255\nABCDEF", "--roll 180", "P6\n# leveled --pitch 0 --roll 180\n2 1\n255\nDEFABC"),
-    (
-      "P3\n# shot 12\n4 2\n# 8 bits\n255\n0 200 0\n10 180 1\n20 160 4\n30 140 9\n40 120 16\n50 100 25\n60 80 36\n70 60 49\n",
-      "--roll -9.0 --pitch 14.50",
-      "P3\n# shot 12\n# leveled --pitch 14.5 --roll -9\n4 2\n# 8 bits\n255\n1 199 0\n14 172 3\n27 146 10\n28 144 8\n34 132 14\n48 104 23\n61 79 37\n63 74 42\n",
-    ),
-    (
-      "P6 2 1 65535 ABCDEFGHIJKL",
-      "--roll -180",
-      "P6 \n# leveled --pitch 0 --roll -180\n2 1 65535 GHIJKLABCDEF",
-    ),
-    (
-      "P6\r# shot 12\r2 1\r255\rABCDEF",
-      "--roll 180",
-      "P6\r# shot 12\r\n# leveled --pitch 0 --roll 180\n2 1\r255\rDEFABC",
-    ),
-    (
-      "P6\n2 1\n255\nABCDEF",
-      "--pitch -0 --roll 360",
-      "P6\n# leveled --pitch 0 --roll 360\n2 1\n255\nABCDEF",
-    ),
-  )
-  with_tool(() => {
-    write_file("in", file)
-    expect run_command("in out {options}").exit_code == 0 and read_file("out") == noted
-    expect run_command("- - {options}", input: file).stdout == noted
-  })
-}
-
-test "a correction from marks is noted, and the marks aren't" with scenarios {
-  (marks, printed, pixels) = each(
-    (
-      "--horizon 2,1.1 4,1.6",
-      "--pitch -2.806698 --roll -18.278622",
-      "vplffeitgtbsrfmphlolqroqoopjdiqrklonhqfjkcnlmipqmotoektnsqvnxtmorjuqqtpslmqoopttqttouponrvkwfpip",
-    ),
-    (
-      "--point 1,1.3 --upright 3.2,0.6 3,2.4 --upright 6,0.5 6.1,2.5",
-      "--pitch -0.941181 --roll -7.883094",
-      "ligierwvinlltdptgnslvupppopjcenpklopgqfiibikigqqmpuqfmxnvqwmyslmphwotvptnkqlpprwntsnpqtpwrovhnpj",
-    ),
-  )
-  with_tool(() => {
-    write_file(
-      "in",
-      "P6\n8 4\n255\nbcclfxzvjitgtbsvfnumzxqlroqibalokmnqfrfhhafkfeqqlqvrfoznxqylzsllofymwxouqhpipqqzlvoolsxrxopvhkwf",
-    )
-    ran = run_command("in - {marks}")
-    expect ran.exit_code == 0 and ran.stderr.lines().last() == printed
-    expect ran.stdout == "P6\n# leveled {printed}\n8 4\n255\n{pixels}"
-    expect ran.stderr.contains("miss 0.05 point 1,1.3") == marks.contains("--point")
-  })
-}
-
-test "a picture that's leveled twice has two notes, oldest first" with scenarios {
-  with_tool(() => {
-    write_file("in", "P6\n# shot 12\n2 1\n255\nABCDEF")
-    expect run_command("in once --roll 180") == CommandResult { stdout: "--pitch 0 --roll 180\n" }
-    expect run_command("once - --roll -180") == CommandResult {
-      stdout: "P6\n# shot 12\n# leveled --pitch 0 --roll 180\n# leveled --pitch 0 --roll -180\n2 1\n255\nABCDEF",
-      stderr: "--pitch 0 --roll -180\n",
-    }
-  })
-}
-
-test "a zero correction copies the file exactly" with scenarios {
-  file = each(
-    small,
-    upside_down(180),
-    "P6 002\t1 #\r65535 aabbccddeeff\n\n",
-    "P3 2 1 9  1 2 03 # a\r\n4 5 6",
-  )
-  options = each("--pitch 0", "--roll 0.0", "--pitch -0 --roll 0")
-  with_tool(() => {
-    write_file("in", file)
-    expect run_command("in out {options}").exit_code == 0
-    expect read_file("out") == file
-  })
-}
-
-test "a picture that isn't twice as wide as high is refused, with its size" with scenarios {
-  (width, height) = each((1, 1), (3, 2), (5, 2), (2, 4))
-  angle = each("--pitch 0", "--pitch 5", "--roll 5")
-  with_tool(() => {
-    write_file("in", "P6 {width} {height} 255\n{"abc".repeat(width * height)}")
-    expect_refusal(
-      "in out {angle}",
-      1,
-      "in: it's {width}x{height}, but a panorama's width has to be twice its height",
-    )
-  })
-}
-
-test "a height that's too large to double is refused as a wrong shape" with scenarios {
-  with_tool(() => {
-    write_file("in", "P6 2 9223372036854775807 255\nabc")
-    expect_refusal(
-      "in out --pitch 1",
-      1,
-      "in: it's 2x9223372036854775807, but a panorama's width has to be twice its height",
-    )
-  })
-}
-
-test "marks on a picture that's far smaller than its header says don't cause a crash"
-    with scenarios {
-  with_tool(() => {
-    write_file("in", "P6 2000000000000 1000000000000 255\nabc")
-    expect_refusal(
-      "in out --horizon 100000000000,400000000000 700000000000,300000000000",
-      1,
-      "in: it ends before its last pixel",
-    )
-  })
-}
-
-test "a damaged or missing file is refused" with scenarios {
-  with_tool(() => {
-    write_file("short", "P6 4 2 255\nabc")
-    expect_refusal("short out --pitch 0", 1, "short: it ends before its last pixel")
-    expect_refusal(
-      "gone out {each("--pitch 1", "--roll 5")}",
-      3,
-      "\"gone\": no such file or folder",
-    )
-    expect_refusal("in gone/out --pitch 1", 3, "\"gone/out\": no such file or folder")
-  })
-}
-
-test "each kind of damage to a picture is named" with scenarios {
-  (file, reason) = each(
-    ("GIF89a", "it isn't a PPM picture, which starts with P6 or P3"),
-    ("P6 2 1", "its header doesn't give a width, a height and a maximum value"),
-    ("P6 0 0 255\n", "it's 0x0, so it has no pixels"),
-    ("P6 2 1 0\nabcdef", "its maximum value is 0, but has to be from 1 to 65535"),
-    ("P3 2 1 9 1 2 3 4 5 x", "a pixel has a value that isn't a whole number from 0 to 65535"),
-    ("P3 2 1 9 1 2 3 4 5 10", "a pixel is above its maximum value of 9"),
-    ("P6 2 1 255\nabcdefg", "it has more data after its last pixel"),
-  )
-  with_tool(() => {
-    write_file("in", file)
-    expect_refusal("in out --pitch 0", 1, "in: {reason}")
-  })
-}
-
-const crlf_reason = "its header ends in CRLF, but a P6's header has to end in a single byte"
-
-test "a P6 whose header ends in CR LF is refused, whatever the correction" with scenarios {
-  file = each(
-    "P6\r\n2 1\r\n255\r\nABCDE ",
-    "P6\r\n2 1\r\n255\r\nABCDEF",
-    "P6\r\n2 1\r\n65535\r\nABCDEFGHIJKL",
-    "P6 2 1 255# shot 7\r\nABCDEF\r\n",
-  )
-  arguments = each("- --roll 180", "- --pitch 0", "out --roll 180", "out --horizon 0,0 0.5,0.1")
-  with_tool(() => {
-    write_file("in", file)
-    expect_refusal("in {arguments}", 1, "in: {crlf_reason}")
-  })
-}
-
-test "CR LF is reported after a wrong shape, and before a sample that's too large" with scenarios {
-  (file, reason) = each(
-    ("P6 1 1 255\r\nABC", "it's 1x1, but a panorama's width has to be twice its height"),
-    ("P6 2 1 9\r\nABCDEF", crlf_reason),
-    ("P6 2 1 9\r\nABCDE", "a pixel is above its maximum value of 9"),
-    ("P6 2 1 255\r\nABCD", "it ends before its last pixel"),
-    ("P6 2 1 255\rABCDEFG", "it has more data after its last pixel"),
-  )
-  with_tool(() => {
-    write_file("in", file)
-    expect_refusal("in out --roll 180", 1, "in: {reason}")
-  })
-}
-
-test "CR LF is fine where it leaves no doubt about the first pixel" with scenarios {
-  note = "# leveled --pitch 0 --roll 180\n"
-  (file, turned) = each(
-    ("P6\r\n2 1\r\n255\r\nABCDE", "P6\r\n{note}2 1\r\n255\rCDE\nAB"),
-    ("P6\r\n2 1\r\n255\n\nBCDEF\r\n", "P6\r\n{note}2 1\r\n255\nDEF\nBC"),
-    ("P6 2 1 255\rABC\nEF\r\n", "P6 \n{note}2 1 255\r\nEFABC"),
-    ("P3\r\n2 1\r\n9\r\n1 2 3 4 5 6\r\n", "P3\r\n{note}2 1\r\n9\r\n4 5 6\n1 2 3\n"),
-  )
-  with_tool(() => {
-    write_file("in", file)
-    expect run_command("in - --roll 180")
-      == CommandResult { stdout: turned, stderr: "--pitch 0 --roll 180\n" }
-  })
-}
-
-test "a correction has to be given, as numbers" with scenarios {
-  options = each("", "--pitch nan", "--roll inf", "--roll 1e999", "--pitch up")
-  with_tool(() => expect_usage_error("in out {options}"))
-}
-
-test "an angle or a limit that's given twice is refused, even with equal values" with scenarios {
-  (options, repeated) = each(
-    ("--pitch 14 --roll -9 --pitch 0", "--pitch"),
-    ("--pitch 14 --roll -9 --pitch 0 --roll 2", "--pitch"),
-    ("--roll 5 --roll=5", "--roll"),
-    ("--horizon 2,1.1 4,1.6 --max-miss 2 --max-miss 2", "--max-miss"),
-    ("--max-miss 1 {five_points} --max-miss 100", "--max-miss"),
-  )
-  output = each("out", "-")
-  with_letters(() => {
-    ran = run_command("in {output} {options}")
-    expect ran.exit_code == 2 and ran.stdout.is_empty() and read_file("out") is none
-    expect ran.stderr.starts_with("level: {repeated} was given twice")
-  })
-}
-
-test "--horizon takes two points, and no angles" with scenarios {
-  options = each("1,0", "1 0", "1,0 2,", "1,0 2,0,0", "1,0 nan,0", "1,0 2,0 --pitch 0")
-  with_tool(() => expect_usage_error("in out --horizon {options}"))
-}
-
-test "--point takes one point and --upright two, and neither goes with angles" with scenarios {
-  options = each(
-    "--point 1",
-    "--point 1,0 2,0",
-    "--point inf,0",
-    "--upright 1,0",
-    "--upright 1,0 1,nan",
-    "--point 1,0 --pitch 0",
-    "--roll 0 --upright 1,0 1,1",
-  )
-  with_tool(() => expect_usage_error("in out {options}"))
-}
-
-// A picture of 36x18, so that a pixel is 10 degrees.
-pub fn letters() -> Text {
-  alphabet = "ABCDEFGHIJKLMNOPQRSTUVWXYZ".repeat(2)
-  pixels = List.filled_by(36 * 18, at => {
-    "{alphabet[at % 36..][..2]}{alphabet[at / 36..][..1].lower_ascii()}"
-  })
-
-  "P6\n36 18\n255\n{pixels.join("")}"
-}
-
-pub fn with_letters(scene: fn()) {
-  with_tool(() => {
-    write_file("in", letters())
-    scene()
-  })
-}
-
-pub const five_points = "--horizon 2.9,7.1 10,8 --horizon 16.8,9.6 24,9.7 --point 31,11"
-
-pub const steep_warning =
-  "level: warning: the marks give a steep tilt, of more than 20 degrees, so check them for a typo\n"
-
-test "--max-miss needs marks, and a finite number that isn't negative" with scenarios {
-  options = each(
-    "--max-miss 1",
-    "--max-miss 1 --pitch 0",
-    "--horizon 0,0 1,0 --max-miss {each("-0.001", "inf", "nan", "1e999", "few", "")}",
-  )
-  with_tool(() => expect_usage_error("in out {options}"))
 }
 
 test "the printed correction gives the same picture again" with scenarios {
@@ -383,4 +103,59 @@ test "the printed angles are the given ones, to the last digit" (asked: Correcti
 
 test "the angles with the most digits are printed in full" with scenarios {
   expect_repeated(Correction { pitch: each(5e-324, -0.0, 0.1 + 0.2), roll: -F64.max_value() })
+}
+
+// A wrong command line is a usage error.
+
+fn expect_usage_error(arguments: Str) {
+  expect run_command(arguments).exit_code == 2
+  expect read_file("out") is none
+}
+
+test "a correction has to be given, as numbers" with scenarios {
+  options = each("", "--pitch nan", "--roll inf", "--roll 1e999", "--pitch up")
+  with_tool(() => expect_usage_error("in out {options}"))
+}
+
+test "--horizon takes two points, and no angles" with scenarios {
+  options = each("1,0", "1 0", "1,0 2,", "1,0 2,0,0", "1,0 nan,0", "1,0 2,0 --pitch 0")
+  with_tool(() => expect_usage_error("in out --horizon {options}"))
+}
+
+test "--point takes one point and --upright two, and neither goes with angles" with scenarios {
+  options = each(
+    "--point 1",
+    "--point 1,0 2,0",
+    "--point inf,0",
+    "--upright 1,0",
+    "--upright 1,0 1,nan",
+    "--point 1,0 --pitch 0",
+    "--roll 0 --upright 1,0 1,1",
+  )
+  with_tool(() => expect_usage_error("in out {options}"))
+}
+
+test "--max-miss needs marks, and a finite number that isn't negative" with scenarios {
+  options = each(
+    "--max-miss 1",
+    "--max-miss 1 --pitch 0",
+    "--horizon 0,0 1,0 --max-miss {each("-0.001", "inf", "nan", "1e999", "few", "")}",
+  )
+  with_tool(() => expect_usage_error("in out {options}"))
+}
+
+test "an angle or a limit that's given twice is refused, even with equal values" with scenarios {
+  (options, repeated) = each(
+    ("--pitch 14 --roll -9 --pitch 0", "--pitch"),
+    ("--pitch 14 --roll -9 --pitch 0 --roll 2", "--pitch"),
+    ("--roll 5 --roll=5", "--roll"),
+    ("--horizon 2,1.1 4,1.6 --max-miss 2 --max-miss 2", "--max-miss"),
+    ("--max-miss 1 {five_points} --max-miss 100", "--max-miss"),
+  )
+  output = each("out", "-")
+  with_letters(() => {
+    ran = run_command("in {output} {options}")
+    expect ran.exit_code == 2 and ran.stdout.is_empty() and read_file("out") is none
+    expect ran.stderr.starts_with("level: {repeated} was given twice")
+  })
 }
