@@ -1,6 +1,7 @@
 #!/bin/sh
 # Stops the built program, $PROGRAM, while it saves a large picture. It starts in an empty folder.
 set -eu
+. "$(dirname "$0")/helpers.sh"
 
 {
   printf 'P6\n8192 4096\n255\n'
@@ -19,10 +20,9 @@ for signal in TERM HUP; do
   # The save has begun once there's a hidden file beside the output. A fast disk may finish first.
   until set -- saved/.out*; [ -e "$1" ] || [ -s printed ] || [ -s err ]; do :; done
   kill -s $signal $job 2> /dev/null || true
-  code=0
-  wait $job 2> /dev/null || code=$?
+  catch wait $job 2> /dev/null
 
-  if [ "$(ls -A saved)" != out.ppm ]; then echo "$signal left" $(ls -A saved); exit 1; fi
+  if [ "$(ls -A saved)" != out.ppm ]; then fail "$signal left" $(ls -A saved); fi
   if [ "$code" != 0 ]; then test "$(kill -l $code)" = $signal; fi
   cmp -s saved/out.ppm in.ppm || { test "$code" != 0 && cmp saved/out.ppm earlier.ppm; }
 done
@@ -30,7 +30,6 @@ done
 # A run that's stuck on a pipe that nobody reads still stops at once.
 mkfifo pipe
 for output in pipe -; do
-  code=0
-  timeout -k 20 1 "$PROGRAM" in.ppm $output --roll 0 1<> pipe 2> err || code=$?
-  if [ "$code" != 124 ]; then echo "writing to $output, the exit code is $code"; exit 1; fi
+  catch timeout -k 20 1 "$PROGRAM" in.ppm $output --roll 0 1<> pipe 2> err
+  if [ "$code" != 124 ]; then fail "writing to $output, the exit code is $code"; fi
 done

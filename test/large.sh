@@ -1,6 +1,7 @@
 #!/bin/sh
 # Runs the built program, $PROGRAM, on a panorama of 134 megapixels. It starts in an empty folder.
 set -eu
+. "$(dirname "$0")/helpers.sh"
 
 # Prints the pattern, with a note for each correction that's given.
 pattern() {
@@ -17,7 +18,7 @@ pattern > in.ppm
 # Turning it over twice restores every pixel, so the rays are still accurate at this size.
 "$PROGRAM" in.ppm out.ppm --roll 180 > printed
 over='--pitch 0 --roll 180'
-if pattern "$over" | cmp -s - out.ppm; then echo "the roll changed no pixel"; exit 1; fi
+if pattern "$over" | cmp -s - out.ppm; then fail "the roll changed no pixel"; fi
 pattern "$over" "$over" > restored.ppm
 "$PROGRAM" out.ppm - --roll 180 2> printed | cmp - restored.ppm
 rm restored.ppm
@@ -34,8 +35,6 @@ test "$(grep -c '^miss 0.00 point ' printed)" = 10000
 test "$(tail -n 1 printed)" = "$correction"
 
 # One typo among them is at the top of the report, and nothing is saved.
-code=0
-"$PROGRAM" in.ppm refused.ppm $marks --point 1200,4500 --max-miss 1 2> printed || code=$?
-test "$code" = 1
+expect_exit 1 'in.ppm refused.ppm $marks --point 1200,4500 --max-miss 1 2> printed'
 test ! -e refused.ppm
 head -n 1 printed | grep -q '^miss 9[0-9]\.[0-9][0-9] point 1200,4500$'

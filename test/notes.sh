@@ -2,13 +2,14 @@
 # Reads notes back as README.md shows, and gives them to the built program, $PROGRAM. It starts in an
 # empty folder.
 set -eu
+. "$(dirname "$0")/helpers.sh"
 
 # This is README.md's own definition of `notes`, so that the two can't drift apart.
 eval "$(sed -n '/^    \$ notes() {$/,/^    }$/ { s/^    \$//; p; }' "$(dirname "$0")/../README.md")"
 
 # An ordinary comment isn't a note.
 printf 'P6\n# leveled on a tripod\n2 1\n255\nABCDEF' > shot.ppm
-if [ -n "$(notes shot.ppm)" ]; then echo "an untouched shot has the note: $(notes shot.ppm)"; exit 1; fi
+if [ -n "$(notes shot.ppm)" ]; then fail "an untouched shot has the note: $(notes shot.ppm)"; fi
 
 # A half turn makes these pixels spell a line that looks like a note.
 pixels='1\nxch pit --ledeve# lxx\n'
@@ -42,12 +43,10 @@ for start in 'P6' 'P3\n' 'P5\n' '' '\nP6'; do
     for line in "$note\n" "$note\r\n" "$note\r" '# leveled --pitch\n' '# leveled --roll 5\n'; do
       for rest in '2 1 9\n' "#\n 2\n$note\n" 'x\n2 1 9\n' ''; do
         printf "$start$before$line$rest" > file.ppm
-        code=0
-        "$PROGRAM" missing.ppm file.ppm --roll 5 2> err || code=$?
+        catch "$PROGRAM" missing.ppm file.ppm --roll 5 2> err
         case "$code $(notes file.ppm)" in
           '2 ' | '3 --pitch 14 --roll -9') ;;
-          *) printf '%s: exit code %s, with the notes: %s\n' "$start$before$line$rest" $code "$(notes file.ppm)"
-            exit 1 ;;
+          *) fail "$start$before$line$rest: exit code $code, with the notes: $(notes file.ppm)" ;;
         esac
       done
     done

@@ -2,21 +2,18 @@
 # Tries each way that a write by the built program, $PROGRAM, could reach its input or another
 # original. It starts in an empty folder.
 set -eu
+. "$(dirname "$0")/helpers.sh"
 
-printf 'P6\n4 2\n255\naaabbbcccdddeeefffggghhh' > original.ppm
-printf 'P6\n# leveled --pitch 0 --roll 180\n4 2\n255\nhhhgggfffeeedddcccbbbaaa' > upside-down.ppm
-cp original.ppm in.ppm
+write_pictures
+cp in.ppm original.ppm
 ln -s in.ppm symbolic.ppm
 ln in.ppm hard.ppm
 
 # Takes the operands and redirections, and the message that's expected.
 refused() {
-  code=0
-  eval "\"\$PROGRAM\" --roll 180 $1" > printed 2> err || code=$?
-  if [ "$code" != 2 ] || [ "$(cat err)" != "$2" ] || [ -s printed ] || [ -e out.ppm ] ||
-    ! cmp in.ppm original.ppm; then
-    echo "level $1: exit code $code: $(cat err)"
-    exit 1
+  expect_exit 2 "> printed 2> err --roll 180 $1"
+  if [ "$(cat err)" != "$2" ] || [ -s printed ] || [ -e out.ppm ] || ! cmp in.ppm original.ppm; then
+    fail "level $1: $(cat err)"
   fi
 }
 
@@ -42,9 +39,7 @@ done
 # Standard input is still that file when some of it has been read.
 printf 'x\n' | cat - original.ppm > both.ppm
 cp both.ppm both-original.ppm
-code=0
-{ read -r _; "$PROGRAM" - both.ppm --roll 180 2> err; } < both.ppm || code=$?
-test "$code" = 2
+{ read -r _; expect_exit 2 '- both.ppm --roll 180 2> err'; } < both.ppm
 cmp both.ppm both-original.ppm
 
 # Another original isn't replaced, under any name.
@@ -55,11 +50,11 @@ done
 
 # Takes the operands and redirections.
 written() {
-  eval "\"\$PROGRAM\" --roll 180 $1" > printed 2> err
+  expect_exit 0 "> printed 2> err --roll 180 $1"
   cmp out.ppm upside-down.ppm
 }
 
-# An earlier result or an empty file is, and a link to one stays a link.
+# An earlier result or an empty file is replaced, and a link to one stays a link.
 ln -s out.ppm link.ppm
 for run in '- out.ppm < in.ppm' '- out.ppm <> in.ppm' 'in.ppm link.ppm'; do
   "$PROGRAM" in.ppm out.ppm --roll 5 > printed
@@ -87,7 +82,5 @@ wait $!
 cmp out.ppm upside-down.ppm
 
 # A device that's both input and output isn't overwritten, so this gets as far as reading it.
-code=0
-"$PROGRAM" - - --roll 180 < /dev/null > /dev/null 2> err || code=$?
-test "$code" = 1
+expect_exit 1 '- - --roll 180 < /dev/null > /dev/null 2> err'
 grep -q "isn't a PPM" err

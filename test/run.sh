@@ -1,9 +1,9 @@
 #!/bin/sh
 # Runs the built program, $PROGRAM, on real files. It starts in an empty folder.
 set -eu
+. "$(dirname "$0")/helpers.sh"
 
-printf 'P6\n4 2\n255\naaabbbcccdddeeefffggghhh' > in.ppm
-printf 'P6\n# leveled --pitch 0 --roll 180\n4 2\n255\nhhhgggfffeeedddcccbbbaaa' > upside-down.ppm
+write_pictures
 
 test "$("$PROGRAM" in.ppm out.ppm --roll 180)" = "--pitch 0 --roll 180"
 cmp out.ppm upside-down.ppm
@@ -21,17 +21,13 @@ test "$(cat err)" = "--pitch 0 --roll 180"
 
 # A picture or a correction that can't be printed is reported.
 for output in - out.ppm; do
-  code=0
-  "$PROGRAM" in.ppm "$output" --roll 180 > /dev/full 2> err || code=$?
-  test "$code" = 3
+  expect_exit 3 "in.ppm $output --roll 180 > /dev/full 2> err"
   grep -q 'the disk is full' err
 done
 
 # So is a correction that's meant for standard error, though there's nowhere to say why.
 for redirection in '2> /dev/full' '2>&-'; do
-  code=0
-  eval "\"\$PROGRAM\" in.ppm - --horizon 0,0 1,0 $redirection" > out.ppm || code=$?
-  if [ "$code" != 3 ]; then echo "with $redirection, the exit code is $code"; exit 1; fi
+  expect_exit 3 "in.ppm - --horizon 0,0 1,0 > out.ppm $redirection"
 done
 
 # A report or a warning that can't be printed doesn't fail the run. Descriptor 4 is a pipe that
@@ -41,9 +37,7 @@ exec 3<> pipe 4> pipe 3<&-
 for redirection in '2> /dev/full' '2>&-' '2>&4'; do
   for marks in '--horizon 0,0.5 1,0.5 --point 2,0.5' '--point 0,0.5 --upright 0,0.5 0,0.51'; do
     rm out.ppm
-    code=0
-    eval "\"\$PROGRAM\" in.ppm out.ppm $marks $redirection" > printed || code=$?
-    if [ "$code" != 0 ]; then echo "with $marks $redirection, the exit code is $code"; exit 1; fi
+    expect_exit 0 "in.ppm out.ppm $marks > printed $redirection"
     test "$(cat printed)" = "--pitch 0 --roll 0"
     cmp out.ppm in.ppm
   done
