@@ -152,6 +152,7 @@ proof fn correction_ignores_order(
 
   permutation_size(shuffled, flipped)
   if marks is [:point(first), :point(second)] {
+    // Two points can only stay as they are, or be swapped.
     prove identical(shuffled, marks) or identical(shuffled, [Mark.point(second), Mark.point(first)])
     horizon.order_is_ignored(view, first, second)
   } else {
